@@ -1,0 +1,16 @@
+# Notes
+
+## Open questions
+SPEC.md is a short brief, so these were decided here.
+- **Whose theme colors an inherited token?** The widget's own. If a light window sets `color: $text`, a label in its dark dialog gets the dark theme's `$text`. CSS would hand down the light color.
+- **What does "most specific" mean?** What it does in CSS: most ids, then most classes and states, then most types.
+- **How exact is the list of relevant states?** It has each state that's tested by the winning rule, or by a rule that would beat it, wherever that rule's types, ids and classes fit. So it never misses a state, but changing a listed one may leave the style as it was.
+- **Are there values other than colors and sizes?** No. The brief names only those two.
+
+## Rules that must always hold
+1. The most specific matching rule wins, and the later rule wins a tie.
+2. A sheet with a token cycle in any theme is refused, even if nothing uses that theme or token.
+3. Changing states that weren't reported as relevant never changes a widget's style.
+4. Every property gets a value, and the origin given for it is where that value really came from.
+5. Only an inherited property comes from an ancestor, and then from the nearest one that has a matching rule for it.
+6. No sheet and no widget, however malformed, crashes the toolkit.
