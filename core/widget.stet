@@ -1,0 +1,12 @@
+// What the toolkit says about a widget. A *path* is a list of widgets that starts at the root and
+// ends with the one to be styled, and a widget's *depth* is its index in the path.
+
+pub data Widget {
+  type_name: Text,
+  id: Text? = none,
+  classes: List<Text> = [],
+  // The states that are on. All others are off.
+  states: List<Text> = [],
+  // The theme for this widget and those inside it. Without one, it has its parent's.
+  theme: Text? = none,
+}

@@ -1,0 +1,72 @@
+// Reads and prints selectors.
+
+import scan { Scanner }
+import /core/selector { Link, Part, Selector, StateTest }
+import ./words { name_bytes, read_name }
+
+// Reads a selector, and stops before the `,` or `{` that follows it.
+pub fn read_selector(edit scanner: Scanner) -> Selector {
+  var parts: List<Part> = [read_part(edit scanner, :descendant)]
+  loop {
+    end_of_part = scanner.offset()
+    next = scanner.skip_to_token()
+    if next is none or next == ',' or next == '{' { return Selector { parts } }
+
+    if scanner.eat(">") {
+      parts.push(read_part(edit scanner, :child))
+    } else if scanner.offset() > end_of_part {
+      parts.push(read_part(edit scanner, :descendant))
+    } else {
+      fail scanner.error("unexpected character in a selector")
+    }
+  }
+}
+
+fn read_part(edit scanner: Scanner, link: Link) -> Part {
+  _ = scanner.skip_to_token()
+  start = scanner.offset()
+  var part = Part { link }
+  if not scanner.eat("*") {
+    type_name = scanner.eat_while(name_bytes)
+    if not type_name.is_empty() { part.type_name = type_name }
+  }
+
+  loop {
+    if scanner.eat(".") {
+      part.classes.push(read_name(edit scanner, "a class"))
+    } else if scanner.eat(":") {
+      is_on = not scanner.eat("!")
+      part.states.push(StateTest { state: read_name(edit scanner, "a state"), is_on })
+    } else if scanner.eat("#") {
+      if part.id is not none { fail scanner.error("a widget has only one id") }
+      part.id = read_name(edit scanner, "an id")
+    } else {
+      break
+    }
+  }
+
+  if scanner.offset() == start { fail scanner.error("expected a selector") }
+  part
+}
+
+// Returns the selector as a sheet would have it, with no comments or extra spaces.
+pub fn selector_text(selector: Selector) -> Text {
+  var text = ""
+  for index, part in selector.parts {
+    if index > 0 {
+      text.add(if part.link == :child { " > " } else { " " })
+    }
+
+    start = text.size
+    if part.type_name is some(type_name) { text.add(type_name) }
+    if part.id is some(id) { text.add("#{id}") }
+    for class in part.classes { text.add(".{class}") }
+    for test in part.states {
+      text.add(if test.is_on { ":{test.state}" } else { ":!{test.state}" })
+    }
+
+    if text.size == start { text.add("*") }
+  }
+
+  text
+}

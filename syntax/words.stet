@@ -1,0 +1,16 @@
+// The words and comments of a style sheet.
+
+import scan { Scanner }
+
+pub const name_bytes = ascii_set_where(c => c.is_letter() or c.is_digit() or c is '-' | '_')
+
+pub fn new_scanner(source: Str) -> Scanner {
+  scan.new(source, scan.Comments { line: "//", open: "/*", close: "*/" })
+}
+
+// Reads a name that starts right here, with no space before it.
+pub fn read_name(edit scanner: Scanner, what: Str) -> Text {
+  name = scanner.eat_while(name_bytes)
+  if name.is_empty() { fail scanner.error("expected {what}") }
+  name
+}
