@@ -1,0 +1,110 @@
+// Reads a style sheet's text. The names in it are looked up later, so they can be used before
+// they're declared. Each `offset` is where its item's name starts, in bytes.
+
+import scan { Scanner }
+import /core/selector { Selector }
+import /core/value { Value }
+import ./selectors { read_selector }
+import ./words { name_bytes, new_scanner, read_name }
+
+pub type Term = literal(Value) | token(Text)
+
+// `name: term;`
+pub data Setting { name: Text, term: Term, offset: Size }
+
+pub data ThemeBlock { name: Text, parent: Text?, settings: List<Setting>, offset: Size }
+pub data PropertyLine { initial: Setting, is_inherited: Bool }
+pub data RuleBlock { selectors: List<Selector>, settings: List<Setting> }
+
+pub data SheetSyntax {
+  tokens: List<Setting> = [],
+  themes: List<ThemeBlock> = [],
+  properties: List<PropertyLine> = [],
+  rules: List<RuleBlock> = [],
+}
+
+const value_bytes =
+  ascii_set_where(c => c.is_letter() or c.is_digit() or c is '#' | '.' | '-' | '+')
+
+const byte_order_mark = "\u{feff}"
+
+pub fn read_sheet(source: Str) -> SheetSyntax {
+  var scanner = new_scanner(source), sheet = SheetSyntax {}
+  _ = scanner.eat(byte_order_mark)
+  while scanner.skip_to_token() is some(next) {
+    if scanner.eat_keyword("@token", name_bytes) {
+      sheet.tokens.push(read_setting(edit scanner))
+    } else if scanner.eat_keyword("@theme", name_bytes) {
+      sheet.themes.push(read_theme(edit scanner))
+    } else if scanner.eat_keyword("@property", name_bytes) {
+      sheet.properties.push(PropertyLine {
+        initial: read_setting(edit scanner),
+        is_inherited: false,
+      })
+    } else if scanner.eat_keyword("@inherited", name_bytes) {
+      sheet.properties.push(PropertyLine {
+        initial: read_setting(edit scanner),
+        is_inherited: true,
+      })
+    } else if next == '@' {
+      fail scanner.error("expected @token, @theme, @property or @inherited")
+    } else {
+      sheet.rules.push(read_rule(edit scanner))
+    }
+  }
+
+  sheet
+}
+
+fn read_theme(edit scanner: Scanner) -> ThemeBlock {
+  _ = scanner.skip_to_token()
+  offset = scanner.offset()
+  name = read_name(edit scanner, "a theme's name")
+  var parent: Text? = none
+  if scanner.eat_keyword("extends", name_bytes) {
+    _ = scanner.skip_to_token()
+    parent = read_name(edit scanner, "a theme's name")
+  }
+
+  ThemeBlock { name, parent, settings: read_settings(edit scanner), offset }
+}
+
+fn read_rule(edit scanner: Scanner) -> RuleBlock {
+  var selectors: List<Selector> = [read_selector(edit scanner)]
+  while scanner.eat_token(",") { selectors.push(read_selector(edit scanner)) }
+  RuleBlock { selectors, settings: read_settings(edit scanner) }
+}
+
+fn read_settings(edit scanner: Scanner) -> List<Setting> {
+  var settings = List<Setting>()
+  scanner.expect_token("\{")
+  while not scanner.eat_token("}") {
+    if scanner.is_at_end() { fail scanner.error("expected }") }
+    settings.push(read_setting(edit scanner))
+  }
+
+  settings
+}
+
+fn read_setting(edit scanner: Scanner) -> Setting {
+  _ = scanner.skip_to_token()
+  offset = scanner.offset()
+  name = read_name(edit scanner, "a name")
+  scanner.expect_token(":")
+  term = read_term(edit scanner)
+
+  // As in CSS, the last setting of a block needs no semicolon.
+  if scanner.skip_to_token() != '}' { scanner.expect_token(";") }
+  Setting { name, term, offset }
+}
+
+fn read_term(edit scanner: Scanner) -> Term {
+  if scanner.eat_token("$") { return :token(read_name(edit scanner, "a token's name")) }
+
+  start = scanner.offset()
+  value =
+    Value.parse(scanner.eat_while(value_bytes)) else fail scanner.error_at(start, expected_term)
+  :literal(value)
+}
+
+const expected_term = "expected a $token, a color such as #1a73e8, or a size such as 1.125px"
