@@ -1,0 +1,66 @@
+// Decides which rule gives each property its value.
+
+import ./rules { Declaration, Rules }
+import ./selector { Specificity }
+import ./widget { Widget }
+
+pub data Property { name: Text, is_inherited: Bool, initial: Declaration }
+
+// A rule, tried on the widget at some depth. Of two that match, the greater wins. The fields'
+// order is what decides that: the nearer widget, then the more specific rule, then the later one.
+pub data Candidate { depth: Size, specificity: Specificity, rule: Size }
+
+pub Candidate is Ordered
+
+// A property's number is its index in `properties`.
+pub data Cascade { properties: List<Property>, rules: Rules }
+
+// Lists the rules that could match each widget. The nearest widget comes first, so that most of
+// its ancestors' rules are beaten before they have to be matched.
+pub fn Cascade.candidates(self, path: [Widget]) -> List<Candidate> {
+  var candidates = List<Candidate>()
+  for depth in reverse 0..path.size {
+    for rule in @rules.shortlist(path[depth]) {
+      candidates.push(Candidate { depth, specificity: @rules.all[rule].specificity, rule })
+    }
+  }
+
+  candidates
+}
+
+// Returns the winner for each property, or none where it keeps its initial value.
+pub fn Cascade.winners(self, path: [Widget], candidates: [Candidate]) -> List<Candidate?> {
+  var winners = List<Candidate?>.filled(@properties.size, none)
+  for candidate in candidates {
+    rule = @rules.all[candidate.rule]
+    is_contender = rule.declarations.any((property, _) => {
+      @would_win(candidate, property, winners[property], path)
+    })
+
+    if not is_contender or not rule.selector.matches(path, candidate.depth) { continue }
+
+    for property, _ in rule.declarations {
+      if @would_win(candidate, property, winners[property], path) { winners[property] = candidate }
+    }
+  }
+
+  winners
+}
+
+// Returns whether a candidate that sets a property would decide it, if it matched.
+fn Cascade.would_win(
+  self,
+  candidate: Candidate,
+  property: Size,
+  leader: Candidate?,
+  path: [Widget],
+) -> Bool {
+  if candidate.depth != path.size - 1 and not @properties[property].is_inherited { return false }
+  if leader is some(other) { candidate >= other } else { true }
+}
+
+// Returns the declaration that a property gets its value from.
+pub fn Cascade.declaration(self, property: Size, winner: Candidate?) -> Declaration {
+  candidate = winner else return @properties[property].initial
+  @rules.all[candidate.rule].declarations.get(property) else panic("a winner sets its property")
+}

@@ -1,0 +1,52 @@
+// A sheet's rules, with an index that finds the few that could match a widget.
+
+import ./selector { Selector, Specificity }
+import ./theme { Expression }
+import ./widget { Widget }
+
+pub data Declaration { expression: Expression, line: Int }
+
+// A block that lists several selectors becomes a Rule for each. `declarations` is keyed by the
+// property's number.
+pub data Rule {
+  selector: Selector,
+  selector_text: Text,
+  specificity: Specificity,
+  declarations: Map<Size, Declaration>,
+}
+
+// A rule's number is its index in `all`, which is in the sheet's order. `by_name` files each
+// number under one name that the rule's widget has to have.
+pub type Rules { pub readonly all: List<Rule> = [], by_name: Map<Text, List<Size>> = Map() }
+
+pub fn Rules.new() -> Rules { Rules {} }
+
+pub fn Rules.add(edit self, take rule: Rule) {
+  @by_name.get_or_insert(filing_name(rule.selector), []).push(@all.size)
+  @all.push(rule)
+}
+
+// Returns the numbers of the rules that could match a widget, in no order and perhaps repeated.
+pub fn Rules.shortlist(self, widget: Widget) -> List<Size> {
+  var numbers = List<Size>()
+  @add_filed(any_widget, edit numbers)
+  @add_filed(widget.type_name, edit numbers)
+  if widget.id is some(id) { @add_filed(id, edit numbers) }
+  for class in widget.classes { @add_filed(class, edit numbers) }
+  numbers
+}
+
+fn Rules.add_filed(self, name: Str, edit numbers: List<Size>) {
+  if @by_name.get(name) is some(filed) { numbers.extend(filed) }
+}
+
+const any_widget = "*"
+
+// Picks the name that the fewest widgets are likely to have. An id, a class and a type that are
+// spelled alike share a list, which only makes a shortlist longer.
+fn filing_name(selector: Selector) -> Str {
+  subject = selector.parts[selector.parts.size - 1]
+  if subject.id is some(id) { return id }
+  if subject.classes.first() is some(class) { return class }
+  if subject.type_name is some(type_name) { type_name } else { any_widget }
+}

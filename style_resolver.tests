@@ -1,0 +1,74 @@
+import ./tests/helpers { path_of }
+
+const declarations = """
+  @token ink: #000; @token text: $ink;
+  @theme dark \{ ink: #fff; }
+  @inherited color: $text; @inherited font-size: 13px; @property padding: 0;
+  """
+
+// The rules start on line 4.
+fn sheet_with(rules: Str) -> Sheet { Sheet.compile("{declarations}\n{rules}") }
+
+// Returns the color, font size and padding.
+fn look(rules: Str, widgets: Str) -> Text {
+  sheet = sheet_with(rules)
+  sheet.resolve(path_of(widgets)).properties.map(property => "{property.value}").join(" ")
+}
+
+test "a property that no rule sets has its initial value" {
+  expect look("Label \{ padding: 1px }", "Button") == "#000000 13px 0px"
+  expect Sheet.compile("").resolve(path_of("Button")).properties.is_empty()
+}
+
+test "the most specific rule wins, property by property" {
+  rules = "#ok \{ padding: 3px } .a \{ padding: 2px; color: #222 } Button \{ color: #111; font-size: 1px }"
+  expect look(rules, "Button#ok.a") == "#222222 1px 3px"
+}
+
+test "the later rule wins a tie" {
+  widget = each("Button.a.b", "Button.b.a", "Button.b.a.b")
+  expect look(".a \{ padding: 1px } .b \{ padding: 2px }", widget) == "#000000 13px 2px"
+  expect look(".b \{ padding: 2px } .a \{ padding: 1px }", widget) == "#000000 13px 1px"
+}
+
+test "each selector in a list has its own specificity" {
+  rules = "#ok, Button \{ padding: 1px } .a \{ padding: 2px }"
+  expect look(rules, "Button.a") == "#000000 13px 2px"
+  expect look(rules, "Button#ok.a") == "#000000 13px 1px"
+}
+
+test "only an inherited property comes from an ancestor" {
+  expect look("Dialog \{ color: #111; padding: 1px }", "Dialog Row Button") == "#111111 13px 0px"
+}
+
+test "a rule for a nearer widget beats a more specific one for a farther widget" {
+  rules = "Row \{ color: #111; font-size: 1px } #main \{ color: #222; font-size: 2px } Button \{ color: #333 }"
+  expect look(rules, "Dialog#main Row Button") == "#333333 1px 0px"
+}
+
+test "the nearest theme applies, even to a token that's inherited from outside it" {
+  rules = "Window \{ color: $ink }"
+  expect look(rules, "Window Dialog@dark Button") == "#ffffff 13px 0px"
+  expect look(rules, "Window@dark Dialog@base Button") == "#000000 13px 0px"
+}
+
+test "a path needs a widget, and a theme that the sheet has" {
+  expect sheet_with("").resolve([]) fails :empty_path
+  expect sheet_with("").resolve(path_of("Dialog@drak Button")) fails :unknown_theme("drak")
+}
+
+test "a mistake in a rule or a property is refused" {
+  expect sheet_with("A \{ color }") fails CompileError { problem: :syntax, line: 4, column: 11, .. }
+  expect sheet_with(
+    each("A \{ colour: #000 }", "A \{ color: $inc }", "@property gap: $gap;")
+  ) fails CompileError { problem: :unknown_name, line: 4, .. }
+  expect sheet_with(each("A \{ color: 1px }", "A \{ padding: $text }")) fails CompileError {
+    problem: :wrong_kind,
+    line: 4,
+    ..,
+  }
+
+  expect sheet_with(
+    each("A \{ padding: 0; padding: 0 }", "@property color: #000;")
+  ) fails CompileError { problem: :duplicate_name, line: 4, .. }
+}
