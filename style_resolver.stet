@@ -4,7 +4,8 @@ import scan { LineIndex }
 import ./compiler/errors { CompileError, error_at }
 import ./compiler/styles { compile_styles }
 import ./compiler/tokens { Tokens, compile_tokens }
-import ./core/cascade { Cascade }
+import ./core/cascade { Candidate, Cascade }
+import ./core/theme { Expression }
 import ./core/value { Value }
 import ./core/widget { Widget }
 import ./syntax/sheets { read_sheet }
@@ -19,7 +20,24 @@ pub data Style {
   properties: List<ResolvedProperty>,
 }
 
-pub data ResolvedProperty { name: Str, value: Value }
+pub data ResolvedProperty { name: Str, value: Value, origin: Origin }
+
+// Where a property's value came from.
+pub data Origin {
+  // This is none if no rule applied, so that the property has its initial value.
+  rule: MatchedRule?,
+  // The line that sets the property.
+  line: Int,
+  // The tokens that lead from that line to the value. Each refers to the next.
+  tokens: List<TokenStep>,
+}
+
+// `depth` is the index in the path of the widget that the rule matched. If that isn't the last
+// one, the value was inherited.
+pub data MatchedRule { selector: Str, depth: Size }
+
+// A token, with the theme and the line whose definition of it was used.
+pub data TokenStep { name: Str, theme: Str, line: Int }
 
 pub type ResolveError = empty_path | unknown_theme(Text)
 
@@ -38,15 +56,41 @@ export fn Sheet.resolve(self, path: [Widget]) -> Style fails ResolveError {
   if path.is_empty() { fail :empty_path }
   theme = @theme_for(path)
   winners = @cascade.winners(path, @cascade.candidates(path))
-  properties = List.filled_by(winners.size, property => {
-    declaration = @cascade.declaration(property, winners[property])
-    ResolvedProperty {
-      name: @cascade.properties[property].name,
-      value: @tokens.themes[theme].value_of(declaration.expression),
-    }
-  })
-
+  properties = List.filled_by(winners.size, number => @resolved(number, winners[number], theme))
   Style { theme: @tokens.theme_names[theme], properties }
+}
+
+fn Sheet.resolved(self, property: Size, winner: Candidate?, theme: Size) -> ResolvedProperty {
+  declaration = @cascade.declaration(property, winner)
+  ResolvedProperty {
+    name: @cascade.properties[property].name,
+    value: @tokens.themes[theme].value_of(declaration.expression),
+    origin: Origin {
+      rule: if winner is some(candidate) { @matched_rule(candidate) } else { none },
+      line: declaration.line,
+      tokens: @token_steps(declaration.expression, theme),
+    },
+  }
+}
+
+fn Sheet.matched_rule(self, candidate: Candidate) -> MatchedRule {
+  MatchedRule { selector: @cascade.rules.all[candidate.rule].selector_text, depth: candidate.depth }
+}
+
+fn Sheet.token_steps(self, start: Expression, theme: Size) -> List<TokenStep> {
+  var steps = List<TokenStep>(), expression = start
+  while expression is :token(token) {
+    definition = @tokens.themes[theme].definitions[token]
+    steps.push(TokenStep {
+      name: @tokens.names[token],
+      theme: @tokens.theme_names[definition.theme],
+      line: definition.line,
+    })
+
+    expression = definition.expression
+  }
+
+  steps
 }
 
 // Returns the number of the nearest widget's theme, or the base theme's if none has one.

@@ -72,3 +72,21 @@ test "a mistake in a rule or a property is refused" {
     each("A \{ padding: 0; padding: 0 }", "@property color: #000;")
   ) fails CompileError { problem: :duplicate_name, line: 4, .. }
 }
+
+test "an origin names the rule, the widget that it matched and each token on the way" {
+  sheet = sheet_with("Dialog > Row \{\n  color: $text;\n}\nButton \{ padding: 1px }")
+  style = sheet.resolve(path_of("Dialog@dark Row Button"))
+  expect style.theme == "dark"
+  expect style.properties.map(property => property.origin) == [
+    Origin {
+      rule: MatchedRule { selector: "Dialog > Row", depth: 1 },
+      line: 5,
+      tokens: [
+        TokenStep { name: "text", theme: "base", line: 1 },
+        TokenStep { name: "ink", theme: "dark", line: 2 },
+      ],
+    },
+    Origin { rule: none, line: 3, tokens: [] },
+    Origin { rule: MatchedRule { selector: "Button", depth: 2 }, line: 7, tokens: [] },
+  ]
+}
