@@ -5,9 +5,10 @@ import ./compiler/errors { CompileError, error_at }
 import ./compiler/styles { compile_styles }
 import ./compiler/tokens { Tokens, compile_tokens }
 import ./core/cascade { Candidate, Cascade }
+import ./core/rules { Declaration }
 import ./core/theme { Expression }
 import ./core/value { Value }
-import ./core/widget { Widget }
+import ./core/widget { Widget, WidgetState }
 import ./syntax/sheets { read_sheet }
 
 // A compiled style sheet. It never changes, so several threads can resolve with it at once.
@@ -18,9 +19,18 @@ pub data Style {
   theme: Str,
   // Every property of the sheet, in the order that they're declared.
   properties: List<ResolvedProperty>,
+  // All the states that some property depends on, sorted by depth and then by name. The style
+  // stays the same for as long as these do, however many others change.
+  relevant_states: List<WidgetState>,
 }
 
-pub data ResolvedProperty { name: Str, value: Value, origin: Origin }
+pub data ResolvedProperty {
+  name: Str,
+  value: Value,
+  origin: Origin,
+  // The states that could change this property, sorted by depth and then by name.
+  depends_on: List<WidgetState>,
+}
 
 // Where a property's value came from.
 pub data Origin {
@@ -55,21 +65,36 @@ export fn Sheet.resolve(self, path: [Widget]) -> Style fails ResolveError {
 
   if path.is_empty() { fail :empty_path }
   theme = @theme_for(path)
-  winners = @cascade.winners(path, @cascade.candidates(path))
-  properties = List.filled_by(winners.size, number => @resolved(number, winners[number], theme))
-  Style { theme: @tokens.theme_names[theme], properties }
+  candidates = @cascade.candidates(path)
+  winners = @cascade.winners(path, candidates)
+  states = @cascade.relevant_states(path, candidates, winners)
+  properties = List.filled_by(winners.size, property => {
+    declaration = @cascade.declaration(property, winners[property])
+    ResolvedProperty {
+      name: @cascade.properties[property].name,
+      value: @tokens.themes[theme].value_of(declaration.expression),
+      origin: @origin(declaration, winners[property], theme),
+      depends_on: sorted_once_each(states[property]),
+    }
+  })
+
+  relevant_states = sorted_once_each(states.join([]))
+  Style { theme: @tokens.theme_names[theme], properties, relevant_states }
 }
 
-fn Sheet.resolved(self, property: Size, winner: Candidate?, theme: Size) -> ResolvedProperty {
-  declaration = @cascade.declaration(property, winner)
-  ResolvedProperty {
-    name: @cascade.properties[property].name,
-    value: @tokens.themes[theme].value_of(declaration.expression),
-    origin: Origin {
-      rule: if winner is some(candidate) { @matched_rule(candidate) } else { none },
-      line: declaration.line,
-      tokens: @token_steps(declaration.expression, theme),
-    },
+fn sorted_once_each(take states: List<WidgetState>) -> List<WidgetState> {
+  states.sort()
+  states.dedup()
+  states
+}
+
+fn Sheet.origin(self, declaration: Declaration, winner: Candidate?, theme: Size) -> Origin {
+  from self
+
+  Origin {
+    rule: if winner is some(candidate) { @matched_rule(candidate) } else { none },
+    line: declaration.line,
+    tokens: @token_steps(declaration.expression, theme),
   }
 }
 

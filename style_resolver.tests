@@ -90,3 +90,38 @@ test "an origin names the rule, the widget that it matched and each token on the
     Origin { rule: MatchedRule { selector: "Button", depth: 2 }, line: 7, tokens: [] },
   ]
 }
+
+fn states_text(states: [WidgetState]) -> Text {
+  states.map(each => "{each.depth}:{each.state}").join(" ")
+}
+
+fn relevant(rules: Str, widgets: Str) -> Text {
+  sheet = sheet_with(rules)
+  states_text(sheet.resolve(path_of(widgets)).relevant_states)
+}
+
+test "a state is relevant whether it's on or off, and only to the properties that it can change" {
+  sheet = sheet_with("Button:hover \{ color: #111 } Button:!pressed:hover \{ padding: 1px }")
+  style = sheet.resolve(path_of(each("Button", "Button:hover", "Button:pressed:focus")))
+  expect style.properties.map(property => states_text(property.depends_on))
+    == ["0:hover", "", "0:hover 0:pressed"]
+  expect states_text(style.relevant_states) == "0:hover 0:pressed"
+}
+
+test "the states of a rule that's beaten aren't relevant" {
+  rules = "Button:hover \{ color: #111 } Button:disabled \{ color: #222 }"
+  expect relevant(rules, "Button") == "0:disabled 0:hover"
+  expect relevant(rules, "Button:disabled") == "0:disabled"
+}
+
+test "an ancestor's state is relevant only where the whole selector could use it" {
+  rules = "Dialog:active > Row:hover Button:focus \{ padding: 1px }"
+  expect relevant(rules, "Row Dialog Row Row Dialog Button") == "1:active 2:hover 5:focus"
+  expect relevant(rules, "Row Dialog Button") == ""
+  expect relevant("Row:hover Button \{ padding: 1px }", "Row Row:hover Button") == "0:hover 1:hover"
+}
+
+test "an inherited property depends on its ancestors' states, up to the one that sets it" {
+  rules = ":disabled \{ color: #111 } Dialog \{ color: #222 } :hover \{ padding: 1px }"
+  expect relevant(rules, "Window Dialog Row Button") == "1:disabled 2:disabled 3:disabled 3:hover"
+}

@@ -2,7 +2,7 @@
 
 import ./rules { Declaration, Rules }
 import ./selector { Specificity }
-import ./widget { Widget }
+import ./widget { Widget, WidgetState }
 
 pub data Property { name: Text, is_inherited: Bool, initial: Declaration }
 
@@ -33,11 +33,8 @@ pub fn Cascade.winners(self, path: [Widget], candidates: [Candidate]) -> List<Ca
   var winners = List<Candidate?>.filled(@properties.size, none)
   for candidate in candidates {
     rule = @rules.all[candidate.rule]
-    is_contender = rule.declarations.any((property, _) => {
-      @would_win(candidate, property, winners[property], path)
-    })
-
-    if not is_contender or not rule.selector.matches(path, candidate.depth) { continue }
+    if not @is_contender(candidate, winners, path) { continue }
+    if not rule.selector.matches(path, candidate.depth) { continue }
 
     for property, _ in rule.declarations {
       if @would_win(candidate, property, winners[property], path) { winners[property] = candidate }
@@ -45,6 +42,37 @@ pub fn Cascade.winners(self, path: [Widget], candidates: [Candidate]) -> List<Ca
   }
 
   winners
+}
+
+// Returns the states that each property depends on, in no order and perhaps repeated. A rule that
+// ranks below the winner can't matter until the winner stops matching, so its states are left out.
+pub fn Cascade.relevant_states(
+  self,
+  path: [Widget],
+  candidates: [Candidate],
+  winners: [Candidate?],
+) -> List<List<WidgetState>> {
+  from self
+
+  var relevant = List.filled(@properties.size, List<WidgetState>())
+  for candidate in candidates {
+    if not @is_contender(candidate, winners, path) { continue }
+
+    rule = @rules.all[candidate.rule]
+    states = rule.selector.relevant_states(path, candidate.depth)
+    for property, _ in rule.declarations {
+      if @would_win(candidate, property, winners[property], path) {
+        relevant[property].extend(states)
+      }
+    }
+  }
+
+  relevant
+}
+
+fn Cascade.is_contender(self, candidate: Candidate, leaders: [Candidate?], path: [Widget]) -> Bool {
+  declarations = @rules.all[candidate.rule].declarations
+  declarations.any((property, _) => @would_win(candidate, property, leaders[property], path))
 }
 
 // Returns whether a candidate that sets a property would decide it, if it matched.

@@ -1,6 +1,6 @@
 // Selectors, such as `Dialog > Button.primary:hover`, and the widgets that they match.
 
-import ./widget { Widget }
+import ./widget { Widget, WidgetState }
 
 // Where a part's widget has to be, in relation to that of the part before it.
 pub type Link = descendant | child
@@ -33,36 +33,85 @@ pub fn Selector.specificity(self) -> Specificity {
   }
 }
 
+// A selector *fits* a widget if it matches once its tests of states are left out.
+type Mode = matching | fitting
+
 // Returns whether the selector matches the widget at `depth`. It takes a step for each part and
 // ancestor, where backtracking could take exponential time.
 pub fn Selector.matches(self, path: [Widget], depth: Size) -> Bool {
   require depth < path.size
 
-  if not @parts[@parts.size - 1].accepts(path[depth]) { return false }
+  if not @parts[@parts.size - 1].accepts(path[depth], :matching) { return false }
   if @parts.size == 1 { return true }
 
-  var row = List.filled_by(depth + 1, at => @parts[0].accepts(path[at]))
-  for index in 1..@parts.size { row = next_row(row, @parts[index], path) }
+  var row = List.filled_by(depth + 1, at => @parts[0].accepts(path[at], :matching))
+  for index in 1..@parts.size { row = next_row(row, @parts[index], path, :matching) }
   row[depth]
+}
+
+// Returns the states that decide whether the selector matches the widget at `depth`. Those are the
+// ones that each part tests, on each widget where it's placed in some way of fitting the whole
+// selector. Which states are on makes no difference to this.
+pub fn Selector.relevant_states(self, path: [Widget], depth: Size) -> List<WidgetState> {
+  from self
+  require depth < path.size
+
+  var states = List<WidgetState>()
+  if @parts.all(part => part.states.is_empty()) { return states }
+
+  var rows = List<List<Bool>>()
+  rows.push(List.filled_by(depth + 1, at => @parts[0].accepts(path[at], :fitting)))
+  for index in 1..@parts.size {
+    rows.push(next_row(rows[index - 1], @parts[index], path, :fitting))
+  }
+
+  // Going back from the last part leaves out the places that the later parts can't follow.
+  var places = List.filled(depth + 1, false)
+  places[depth] = rows[@parts.size - 1][depth]
+  for index in reverse 0..@parts.size {
+    for at, is_placed in places {
+      if not is_placed { continue }
+      for test in @parts[index].states { states.push(WidgetState { depth: at, state: test.state }) }
+    }
+
+    if index > 0 {
+      places = places_before(places, @parts[index].link, rows[index - 1])
+    }
+  }
+
+  states
 }
 
 // A row says, for each depth, whether the parts so far can be placed with the last of them there.
 // This returns the row for one more part.
-fn next_row(previous: [Bool], part: Part, path: [Widget]) -> List<Bool> {
+fn next_row(previous: [Bool], part: Part, path: [Widget], mode: Mode) -> List<Bool> {
   require previous.size <= path.size
 
   var row = List.filled(previous.size, false), is_linked = false
   for depth, is_placed in previous {
-    row[depth] = is_linked and part.accepts(path[depth])
+    row[depth] = is_linked and part.accepts(path[depth], mode)
     is_linked = is_placed or (is_linked and part.link == :descendant)
   }
 
   row
 }
 
-fn Part.accepts(self, widget: Widget) -> Bool {
+// Returns the places in a part's row that lead, by a link, to one of the next part's places.
+fn places_before(next_places: [Bool], link: Link, row: [Bool]) -> List<Bool> {
+  require next_places.size == row.size
+
+  var places = List.filled(row.size, false), is_linked = false
+  for depth in reverse 0..row.size {
+    places[depth] = is_linked and row[depth]
+    is_linked = next_places[depth] or (is_linked and link == :descendant)
+  }
+
+  places
+}
+
+fn Part.accepts(self, widget: Widget, mode: Mode) -> Bool {
   (@type_name is none or @type_name == widget.type_name)
     and (@id is none or @id == widget.id)
     and @classes.all(class => widget.classes.has(class))
-    and @states.all(test => widget.states.has(test.state) == test.is_on)
+    and (mode == :fitting or @states.all(test => widget.states.has(test.state) == test.is_on))
 }

@@ -10,3 +10,8 @@ pub data Widget {
   // The theme for this widget and those inside it. Without one, it has its parent's.
   theme: Text? = none,
 }
+
+// A state of the widget at some depth, whether it's on or off.
+pub data WidgetState { depth: Size, state: Str }
+
+pub WidgetState is Ordered
