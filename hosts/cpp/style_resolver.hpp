@@ -1,0 +1,242 @@
+// The C++17 interface of the style resolver. It converts values to and from the generated C
+// interface, and turns failures into exceptions. Everything that it returns owns its data.
+#pragma once
+
+#include <algorithm>
+#include <cstdint>
+#include <memory>
+#include <new>
+#include <optional>
+#include <stdexcept>
+#include <string>
+#include <string_view>
+#include <variant>
+#include <vector>
+
+// Without this the C types are hidden, and GCC warns about each class that holds one.
+#ifndef STET_HIDES_NOTHING
+#define STET_HIDES_NOTHING
+#endif
+#include "style_resolver.h"
+
+namespace style {
+
+struct Widget {
+  std::string type;
+  std::string id = {};  // Empty if it has none.
+  std::vector<std::string> classes = {};
+  std::vector<std::string> states = {};  // The ones that are on.
+  std::string theme = {};                // Empty if it has its parent's.
+};
+
+// A widget's ancestors from the root down, and then the widget. A depth is an index in this.
+using Path = std::vector<Widget>;
+
+struct Color {
+  std::uint8_t red, green, blue, alpha = 255;
+
+  bool operator==(const Color &other) const {
+    return red == other.red && green == other.green && blue == other.blue && alpha == other.alpha;
+  }
+  bool operator!=(const Color &other) const { return !(*this == other); }
+};
+
+struct WidgetState { std::size_t depth; std::string state; };
+struct MatchedRule { std::string selector; std::size_t depth; };
+struct TokenStep { std::string name, theme; std::int64_t line; };
+
+struct Origin {
+  std::optional<MatchedRule> rule;  // Empty if the property has its initial value.
+  std::int64_t line;                // The line that sets the property.
+  std::vector<TokenStep> tokens;    // The tokens that lead from that line to the value.
+};
+
+struct Property {
+  std::string name;
+  std::variant<Color, double> value;  // A size is in pixels.
+  Origin origin;
+  std::vector<WidgetState> depends_on;
+
+  // Each of these throws std::bad_variant_access if the property is of the other kind.
+  Color color() const { return std::get<Color>(value); }
+  double pixels() const { return std::get<double>(value); }
+};
+
+struct Style {
+  std::string theme;
+  std::vector<Property> properties;  // In the order that the sheet declares them.
+  std::vector<WidgetState> relevant_states;
+
+  // Throws std::out_of_range if the sheet has no such property.
+  const Property &at(std::string_view name) const {
+    for (const Property &property : properties) {
+      if (property.name == name) return property;
+    }
+    throw std::out_of_range("there's no property " + std::string(name));
+  }
+
+  // Returns whether to resolve again when this state of the widget at `depth` goes on or off.
+  bool needs_restyle(std::size_t depth, std::string_view state) const {
+    return std::any_of(relevant_states.begin(), relevant_states.end(), [&](const WidgetState &each) {
+      return each.depth == depth && each.state == state;
+    });
+  }
+};
+
+enum class Problem {
+  syntax = style_resolver_Problem_syntax,
+  unknown_name = style_resolver_Problem_unknown_name,
+  duplicate_name = style_resolver_Problem_duplicate_name,
+  wrong_kind = style_resolver_Problem_wrong_kind,
+  token_cycle = style_resolver_Problem_token_cycle,
+};
+
+// The library throws this, or std::bad_alloc. Text that isn't UTF-8 gives a plain Error.
+struct Error : std::runtime_error { using std::runtime_error::runtime_error; };
+
+struct ResolveError : Error { using Error::Error; };
+
+struct CompileError : Error {
+  Problem problem;
+  std::int64_t line, column;
+
+  CompileError(Problem problem, std::int64_t line, std::int64_t column, const std::string &message)
+      : Error(std::to_string(line) + ":" + std::to_string(column) + ": " + message),
+        problem(problem), line(line), column(column) {}
+};
+
+namespace detail {
+
+// Runs a call of the library so that, if it stops, it throws instead of ending the process.
+template <class Call> auto attempt(Call call) {
+  decltype(call()) result;
+  style_resolver_TryStatus status = style_resolver_TRY(nullptr, result = call());
+  if (status == style_resolver_OUT_OF_MEMORY) throw std::bad_alloc();
+  if (status != style_resolver_RETURNED) throw Error(style_resolver_stopped());
+  return result;
+}
+
+// Frees what the library returned, however the scope ends.
+template <class T> auto drop_later(T &value, void (*drop)(T *)) {
+  return std::unique_ptr<T, void (*)(T *)>(&value, drop);
+}
+
+template <class Text> std::string to_string(const Text &text) { return {text.data, text.size}; }
+
+// Lends a Path to the library, without copying its strings.
+class LentPath {
+ public:
+  explicit LentPath(const Path &path) {
+    std::size_t name_count = 0;
+    for (const Widget &widget : path) name_count += widget.classes.size() + widget.states.size();
+    names_.reserve(name_count);  // The widgets point into this, so it must never move.
+    widgets_.reserve(path.size());
+    for (const Widget &widget : path) {
+      widgets_.push_back({lend(widget.type), lend_unless_empty(widget.id), lend(widget.classes),
+                          lend(widget.states), lend_unless_empty(widget.theme)});
+    }
+  }
+  LentPath(const LentPath &) = delete;
+
+  style_resolver_WidgetSlice slice() const { return {widgets_.data(), widgets_.size()}; }
+
+ private:
+  static style_resolver_Text lend(const std::string &text) { return {text.data(), text.size(), 0}; }
+
+  static style_resolver_TextOrNone lend_unless_empty(const std::string &text) {
+    return {!text.empty(), lend(text)};
+  }
+
+  style_resolver_TextList lend(const std::vector<std::string> &names) {
+    std::size_t start = names_.size();
+    for (const std::string &name : names) names_.push_back(lend(name));
+    return {names_.data() + start, names.size(), 0};
+  }
+
+  std::vector<style_resolver_Text> names_;
+  std::vector<style_resolver_Widget> widgets_;
+};
+
+template <class List, class Convert> auto convert_each(const List &list, Convert convert) {
+  std::vector<decltype(convert(*list.data))> items;
+  items.reserve(list.size);
+  for (std::size_t i = 0; i < list.size; i++) items.push_back(convert(list.data[i]));
+  return items;
+}
+
+inline WidgetState to_state(const style_resolver_WidgetState &state) {
+  return {std::size_t(state.depth), to_string(state.state)};
+}
+
+inline TokenStep to_step(const style_resolver_TokenStep &step) {
+  return {to_string(step.name), to_string(step.theme), step.line};
+}
+
+inline Origin to_origin(const style_resolver_Origin &origin) {
+  std::optional<MatchedRule> rule;
+  if (origin.rule.is_some) {
+    rule = {to_string(origin.rule.value.selector), std::size_t(origin.rule.value.depth)};
+  }
+  return {std::move(rule), origin.line, convert_each(origin.tokens, to_step)};
+}
+
+inline std::variant<Color, double> to_value(const style_resolver_Value &value) {
+  if (value.kind == style_resolver_Value_size) return double(value.size) / 1000;
+  return Color{value.color.red, value.color.green, value.color.blue, value.color.alpha};
+}
+
+inline Property to_property(const style_resolver_ResolvedProperty &property) {
+  return {to_string(property.name), to_value(property.value), to_origin(property.origin),
+          convert_each(property.depends_on, to_state)};
+}
+
+[[noreturn]] inline void throw_error(style_resolver_ResolveError &error) {
+  auto guard = drop_later(error, style_resolver_drop_ResolveError);
+  if (error.kind == style_resolver_ResolveError_empty_path) throw ResolveError("the path is empty");
+  throw ResolveError("there's no theme " + to_string(error.unknown_theme));
+}
+
+struct CompiledSheet {
+  std::optional<style_resolver_Sheet> sheet;
+  ~CompiledSheet() { if (sheet) style_resolver_drop_Sheet(&*sheet); }
+};
+
+}  // namespace detail
+
+// A compiled style sheet. It never changes, so copies share it, and any thread can use it.
+class Sheet {
+ public:
+  // Throws CompileError if the sheet has a mistake.
+  explicit Sheet(std::string_view source) {
+    auto compiled = std::make_shared<detail::CompiledSheet>();
+    auto made = detail::attempt([&] { return style_resolver_Sheet_compile({source.data(), source.size()}); });
+    if (made.kind == style_resolver_SheetOrCompileError_failed) {
+      auto error = detail::drop_later(made.failed, style_resolver_drop_CompileError);
+      throw CompileError(Problem(error->problem), error->line, error->column, detail::to_string(error->message));
+    }
+    compiled->sheet = made.ok;
+    compiled_ = std::move(compiled);
+  }
+
+  // Declaring these makes a move copy too, so that no Sheet is ever left empty.
+  Sheet(const Sheet &) = default;
+  Sheet &operator=(const Sheet &) = default;
+
+  // Resolves the last widget of the path. Throws ResolveError if the path is empty, or if the sheet
+  // doesn't have the widget's theme.
+  Style resolve(const Path &path) const {
+    detail::LentPath lent(path);
+    auto made = detail::attempt([&] { return style_resolver_Sheet_resolve(handle(), lent.slice()); });
+    if (made.kind == style_resolver_StyleOrResolveError_failed) detail::throw_error(made.failed);
+    auto style = detail::drop_later(made.ok, style_resolver_drop_Style);
+    return {detail::to_string(style->theme), detail::convert_each(style->properties, detail::to_property),
+            detail::convert_each(style->relevant_states, detail::to_state)};
+  }
+
+ private:
+  const style_resolver_Sheet *handle() const { return &*compiled_->sheet; }
+
+  std::shared_ptr<const detail::CompiledSheet> compiled_;
+};
+
+}  // namespace style

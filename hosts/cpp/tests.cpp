@@ -1,0 +1,88 @@
+// Tests what only a C++ caller can see: conversions, exceptions, lifetimes and threads.
+#include <cstdio>
+#include <cstdlib>
+#include <thread>
+
+#include "style_resolver.hpp"
+
+#define EXPECT(...) \
+  ((__VA_ARGS__) ? void() : (std::fprintf(stderr, "line %d: %s\n", __LINE__, #__VA_ARGS__), std::exit(1)))
+
+template <class Exception, class Call> static std::optional<Exception> thrown(Call call) {
+  try {
+    call();
+  } catch (const Exception &exception) {
+    return exception;
+  }
+  return std::nullopt;
+}
+
+static const char source[] = R"(@token ink: #010203; @token text: $ink;
+@theme dark { ink: #fafbfc80; }
+@inherited color: #000; @property padding: -1.125px;
+Dialog#save.modal.wide:active { color: $text; }
+Button:hover { padding: 2px; }
+)";
+
+static const style::Path path = {
+    {"Window"},
+    {"Dialog", "save", {"wide", "modal"}, {"focus", "active"}, "dark"},
+    {"Button"},
+};
+
+static void every_field_crosses_and_outlives_the_sheet() {
+  style::Style style = style::Sheet(source).resolve(path);
+  EXPECT(style.theme == "dark" && style.properties.size() == 2);
+
+  const style::Property &color = style.at("color");
+  EXPECT(color.color() == style::Color{0xfa, 0xfb, 0xfc, 0x80});
+  EXPECT(color.origin.rule && color.origin.rule->selector == "Dialog#save.modal.wide:active");
+  EXPECT(color.origin.rule->depth == 1 && color.origin.line == 4 && color.origin.tokens.size() == 2);
+  const style::TokenStep &ink = color.origin.tokens[1];
+  EXPECT(ink.name == "ink" && ink.theme == "dark" && ink.line == 2);
+  EXPECT(color.depends_on.size() == 1 && color.depends_on[0].depth == 1 && color.depends_on[0].state == "active");
+
+  EXPECT(style.at("padding").pixels() == -1.125 && !style.at("padding").origin.rule);
+  EXPECT(style.needs_restyle(1, "active") && style.needs_restyle(2, "hover"));
+  EXPECT(!style.needs_restyle(1, "hover") && !style.needs_restyle(1, "focus"));
+  EXPECT(thrown<std::out_of_range>([&] { style.at("margin"); }));
+}
+
+static void a_refused_sheet_throws() {
+  auto error = thrown<style::CompileError>([] { style::Sheet("@token a: 0;\n@theme t { a: $a }"); });
+  EXPECT(error && error->problem == style::Problem::token_cycle && error->line == 2 && error->column == 12);
+  EXPECT(error->what() == std::string("2:12: theme t has a token cycle: $a -> $a"));
+  EXPECT(thrown<style::Error>([] { style::Sheet("// \xff"); }));
+  EXPECT(style::Sheet(std::string_view()).resolve({{"Button"}}).properties.empty());
+}
+
+static void a_refused_path_throws_and_leaves_the_sheet_usable() {
+  style::Sheet sheet(source);
+  auto error = thrown<style::ResolveError>([&] { sheet.resolve({{"Button", "", {}, {}, "drak"}}); });
+  EXPECT(error && error->what() == std::string("there's no theme drak"));
+  EXPECT(thrown<style::ResolveError>([&] { sheet.resolve({}); }));
+  EXPECT(thrown<style::Error>([&] { sheet.resolve({{"Button", "", {"\xc3"}}}); }));
+  EXPECT(sheet.resolve(path).theme == "dark");
+}
+
+static void threads_share_a_sheet() {
+  style::Sheet sheet(source);
+  std::vector<std::thread> threads;
+  for (int number = 0; number < 4; number++) {
+    threads.emplace_back([sheet, is_hovered = number % 2 == 0] {
+      style::Path own = path;
+      if (is_hovered) own.back().states = {"hover"};
+      for (int i = 0; i < 5000; i++) {
+        EXPECT(sheet.resolve(own).at("padding").pixels() == (is_hovered ? 2 : -1.125));
+      }
+    });
+  }
+  for (std::thread &thread : threads) thread.join();
+}
+
+int main() {
+  every_field_crosses_and_outlives_the_sheet();
+  a_refused_sheet_throws();
+  a_refused_path_throws_and_leaves_the_sheet_usable();
+  threads_share_a_sheet();
+}
