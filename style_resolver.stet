@@ -1,5 +1,7 @@
 // Compiles a style sheet, and resolves a widget's appearance from it.
 
+part explanations
+
 import scan { LineIndex }
 import ./compiler/errors { CompileError, error_at }
 import ./compiler/styles { compile_styles }
@@ -49,7 +51,7 @@ pub data MatchedRule { selector: Str, depth: Size }
 // A token, with the theme and the line whose definition of it was used.
 pub data TokenStep { name: Str, theme: Str, line: Int }
 
-pub type ResolveError = empty_path | unknown_theme(Text)
+pub type ResolveError = empty_path | unknown_theme(Text) | unknown_property(Text)
 
 export fn Sheet.compile(source: Str) -> Sheet fails CompileError {
   lines = LineIndex.new(source)

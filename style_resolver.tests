@@ -125,3 +125,35 @@ test "an inherited property depends on its ancestors' states, up to the one that
   rules = ":disabled \{ color: #111 } Dialog \{ color: #222 } :hover \{ padding: 1px }"
   expect relevant(rules, "Window Dialog Row Button") == "1:disabled 2:disabled 3:disabled 3:hover"
 }
+
+test "an explanation has the origin, and why each rival doesn't win" {
+  sheet = sheet_with("""
+    Window \{ color: #111; padding: 1px }
+    .a \{ color: #222 }
+    .b \{ color: $text }
+    Dialog, Dialog:active \{ color: #333 }
+    :hover, Label:hover, *:focus > Window \{ color: #444 }
+    """)
+  path = path_of("Window Dialog.a.b.a@dark Button")
+  expect sheet.explain(path, "color") == """
+    color is #ffffff in theme dark
+      inherited from Dialog[1], where it's set by `.b` on line 6
+      through $text, from theme base on line 1
+      through $ink, from theme dark on line 2
+      `:hover` on line 8 would win if states made it match Button[2]
+      `Dialog:active` on line 7 would win if states made it match Dialog[1]
+      `:hover` on line 8 would win if states made it match Dialog[1]
+      `.a` on line 5 matches Dialog[1], but comes earlier
+      `Dialog` on line 7 matches Dialog[1], but is less specific
+      `Window` on line 4 matches Window[0], but is farther away
+      depends on active of Dialog[1], hover of Dialog[1], hover of Button[2]
+
+    """
+  expect sheet.explain(path, "padding") == """
+    padding is 0px in theme dark
+      no rule applies, so it has its initial value from line 3
+      depends on no state
+
+    """
+  expect sheet.explain(path, "colour") fails :unknown_property("colour")
+}

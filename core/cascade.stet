@@ -83,8 +83,13 @@ fn Cascade.would_win(
   leader: Candidate?,
   path: [Widget],
 ) -> Bool {
-  if candidate.depth != path.size - 1 and not @properties[property].is_inherited { return false }
+  if not @reaches(candidate, property, path) { return false }
   if leader is some(other) { candidate >= other } else { true }
+}
+
+// Returns whether a candidate's value for a property can get to the path's last widget.
+pub fn Cascade.reaches(self, candidate: Candidate, property: Size, path: [Widget]) -> Bool {
+  candidate.depth == path.size - 1 or @properties[property].is_inherited
 }
 
 // Returns the declaration that a property gets its value from.

@@ -193,7 +193,10 @@ inline Property to_property(const style_resolver_ResolvedProperty &property) {
 [[noreturn]] inline void throw_error(style_resolver_ResolveError &error) {
   auto guard = drop_later(error, style_resolver_drop_ResolveError);
   if (error.kind == style_resolver_ResolveError_empty_path) throw ResolveError("the path is empty");
-  throw ResolveError("there's no theme " + to_string(error.unknown_theme));
+  if (error.kind == style_resolver_ResolveError_unknown_theme) {
+    throw ResolveError("there's no theme " + to_string(error.unknown_theme));
+  }
+  throw ResolveError("there's no property " + to_string(error.unknown_property));
 }
 
 struct CompiledSheet {
@@ -231,6 +234,17 @@ class Sheet {
     auto style = detail::drop_later(made.ok, style_resolver_drop_Style);
     return {detail::to_string(style->theme), detail::convert_each(style->properties, detail::to_property),
             detail::convert_each(style->relevant_states, detail::to_state)};
+  }
+
+  // Says why a property has its value, in a few lines that are meant for people. Throws
+  // ResolveError as resolve does, and if the sheet doesn't have the property.
+  std::string explain(const Path &path, std::string_view property) const {
+    detail::LentPath lent(path);
+    auto made = detail::attempt([&] {
+      return style_resolver_Sheet_explain(handle(), lent.slice(), {property.data(), property.size()});
+    });
+    if (made.kind == style_resolver_TextOrResolveError_failed) detail::throw_error(made.failed);
+    return detail::to_string(*detail::drop_later(made.ok, style_resolver_drop_Text));
   }
 
  private:

@@ -62,6 +62,9 @@ static void a_refused_path_throws_and_leaves_the_sheet_usable() {
   EXPECT(error && error->what() == std::string("there's no theme drak"));
   EXPECT(thrown<style::ResolveError>([&] { sheet.resolve({}); }));
   EXPECT(thrown<style::Error>([&] { sheet.resolve({{"Button", "", {"\xc3"}}}); }));
+  auto unknown = thrown<style::ResolveError>([&] { sheet.explain(path, "margin"); });
+  EXPECT(unknown && unknown->what() == std::string("there's no property margin"));
+  EXPECT(sheet.explain(path, "padding").rfind("padding is -1.125px in theme dark\n", 0) == 0);
   EXPECT(sheet.resolve(path).theme == "dark");
 }
 

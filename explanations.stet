@@ -1,0 +1,63 @@
+// Says in words why a property has its value.
+
+part of style_resolver
+
+// Explains one property of a path's last widget, in a few lines that are meant for people.
+export fn Sheet.explain(self, path: [Widget], property_name: Str) -> Text fails ResolveError {
+  style = @resolve(path)
+  number = style.properties.find_where(each => each.name == property_name)
+    else fail :unknown_property(property_name)
+  property = style.properties[number]
+
+  var text = "{property.name} is {property.value} in theme {style.theme}\n"
+  text.add("  {origin_text(property.origin, path)}\n")
+  for step in property.origin.tokens {
+    text.add("  through ${step.name}, from theme {step.theme} on line {step.line}\n")
+  }
+
+  for line in @rival_lines(path, number) { text.add("  {line}\n") }
+  states = property.depends_on.map(each => "{each.state} of {widget_text(path, each.depth)}")
+  text + "  depends on {if states.is_empty() { "no state" } else { states.join(", ") }}\n"
+}
+
+fn origin_text(origin: Origin, path: [Widget]) -> Text {
+  rule =
+    origin.rule else return "no rule applies, so it has its initial value from line {origin.line}"
+  source = "set by `{rule.selector}` on line {origin.line}"
+  if rule.depth == path.size - 1 { return source }
+  "inherited from {widget_text(path, rule.depth)}, where it's {source}"
+}
+
+fn widget_text(path: [Widget], depth: Size) -> Text { "{path[depth].type_name}[{depth}]" }
+
+// Describes the rules that match but lose, and those that only a state keeps from winning.
+fn Sheet.rival_lines(self, path: [Widget], property: Size) -> List<Text> {
+  var candidates = @cascade.candidates(path)
+  winner = @cascade.winners(path, candidates)[property]
+  candidates.sort()
+  candidates.dedup()
+
+  var lines = List<Text>()
+  for candidate in reverse candidates {
+    rule = @cascade.rules.all[candidate.rule]
+    declaration = rule.declarations.get(property) else continue
+    if candidate == winner or not @cascade.reaches(candidate, property, path) { continue }
+
+    rival = "`{rule.selector_text}` on line {declaration.line}"
+    widget = widget_text(path, candidate.depth)
+    if winner is some(best) and candidate < best {
+      if rule.selector.matches(path, candidate.depth) {
+        lines.push("{rival} matches {widget}, but {why_beaten(candidate, best)}")
+      }
+    } else if not rule.selector.relevant_states(path, candidate.depth).is_empty() {
+      lines.push("{rival} would win if states made it match {widget}")
+    }
+  }
+
+  lines
+}
+
+fn why_beaten(loser: Candidate, winner: Candidate) -> Str {
+  if loser.depth < winner.depth { return "is farther away" }
+  if loser.specificity < winner.specificity { "is less specific" } else { "comes earlier" }
+}
