@@ -15,3 +15,7 @@ build() {
 
 build tests -g -fsanitize=address,undefined -fno-sanitize-recover=all
 dist/tests
+
+build demo -O2
+dist/demo > dist/demo.txt
+diff hosts/cpp/demo.expected dist/demo.txt
