@@ -19,3 +19,6 @@ dist/tests
 build demo -O2
 dist/demo > dist/demo.txt
 diff hosts/cpp/demo.expected dist/demo.txt
+
+build large -O2
+dist/large

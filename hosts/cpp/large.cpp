@@ -1,0 +1,91 @@
+// Times a large design system, and checks that extreme sheets and paths get the right answers.
+#include <chrono>
+#include <cstdio>
+#include <random>
+
+#include "style_resolver.hpp"
+
+using std::to_string;
+
+template <class Work> static bool timed(const char *what, Work work) {
+  auto start = std::chrono::steady_clock::now();
+  bool is_right = work();
+  std::chrono::duration<double, std::milli> took = std::chrono::steady_clock::now() - start;
+  std::printf("%s: %.0f ms%s\n", what, took.count(), is_right ? "" : ", WRONG");
+  return is_right;
+}
+
+static std::string pick(const char *prefix, unsigned count) {
+  static std::mt19937 random(1);
+  return prefix + to_string(random() % count);
+}
+
+// 2,000 tokens, 20 themes, 40 properties of which 8 are inherited, and 10,000 rules.
+static std::string design_system() {
+  std::string source;
+  for (int i = 0; i < 2000; i++) {
+    source += "@token t" + to_string(i) + ": " + (i < 200 ? pick("", 99) + "px" : pick("$t", i / 2)) + ";\n";
+  }
+  for (int i = 0; i < 20; i++) source += "@theme m" + to_string(i) + " { " + pick("t", 200) + ": 1px; }\n";
+  for (int i = 0; i < 40; i++) source += (i < 8 ? "@inherited p" : "@property p") + to_string(i) + ": 0;\n";
+  for (int i = 0; i < 10000; i++) {
+    if (i % 2) source += pick("T", 100) + (i % 8 == 1 ? pick(":s", 6) : "") + (i % 3 ? " " : " > ");
+    source += pick("T", 100) + (i % 5 ? pick(".c", 500) : "") + (i % 7 < 3 ? pick(":s", 6) : "") + " {";
+    for (int k = 0; k < 3; k++) source += " p" + to_string((i + 13 * k) % 40) + ": " + pick("$t", 2000) + ";";
+    source += " }\n";
+  }
+  return source;
+}
+
+static bool resolves_a_design_system() {
+  std::string source = design_system();
+  std::optional<style::Sheet> sheet;
+  timed("Compile 10,000 rules", [&] { return sheet.emplace(source), true; });
+
+  std::vector<style::Path> paths(10000);
+  for (style::Path &path : paths) {
+    for (int depth = 0; depth < 12; depth++) {
+      path.push_back({pick("T", 100), "", {pick("c", 500), pick("c", 500)}, {pick("s", 6)}});
+    }
+    path[0].theme = pick("m", 20);
+  }
+  return timed("Resolve 10,000 widgets, each 12 deep", [&] {
+    return std::all_of(paths.begin(), paths.end(), [&](const style::Path &path) {
+      return sheet->resolve(path).properties.size() == 40;
+    });
+  });
+}
+
+static std::string token_chain(const char *last) {
+  std::string source = "@property p: $t0;\n";
+  for (int i = 0; i < 200000; i++) source += "@token t" + to_string(i) + ": $t" + to_string(i + 1) + ";";
+  return source + "@token t200000: " + last + ";";
+}
+
+static bool follows_a_long_chain() {
+  style::Property property = style::Sheet(token_chain("7px")).resolve({{"A"}}).at("p");
+  return property.pixels() == 7 && property.origin.tokens.size() == 200001;
+}
+
+static bool refuses_a_long_cycle() try {
+  style::Sheet sheet(token_chain("$t0"));
+  return false;
+} catch (const style::CompileError &error) {
+  return error.problem == style::Problem::token_cycle;
+}
+
+static bool inherits_down_a_deep_path() {
+  style::Sheet sheet("@inherited p: 0; Root { p: 7px } Root Row:hover Row { p: 1px }");
+  style::Path path(2000, {"Row"});
+  path[0].type = "Root";
+  style::Style style = sheet.resolve(path);
+  return style.at("p").pixels() == 7 && style.relevant_states.size() == 1998;
+}
+
+int main() {
+  bool is_right = resolves_a_design_system();
+  is_right &= timed("A chain of 200,000 tokens", follows_a_long_chain);
+  is_right &= timed("A cycle of 200,000 tokens", refuses_a_long_cycle);
+  is_right &= timed("A path that's 2,000 deep", inherits_down_a_deep_path);
+  return is_right ? 0 : 1;
+}
