@@ -76,18 +76,17 @@ export fn Sheet.resolve(self, path: [Widget]) -> Style fails ResolveError {
       name: @cascade.properties[property].name,
       value: @tokens.themes[theme].value_of(declaration.expression),
       origin: @origin(declaration, winners[property], theme),
-      depends_on: sorted_once_each(states[property]),
+      depends_on: states[property].keys().sorted(),
     }
   })
 
-  relevant_states = sorted_once_each(states.join([]))
-  Style { theme: @tokens.theme_names[theme], properties, relevant_states }
-}
-
-fn sorted_once_each(take states: List<WidgetState>) -> List<WidgetState> {
-  states.sort()
-  states.dedup()
-  states
+  var all_states = Set<WidgetState>()
+  for each in states { all_states.add_all(each) }
+  Style {
+    theme: @tokens.theme_names[theme],
+    properties,
+    relevant_states: all_states.keys().sorted(),
+  }
 }
 
 fn Sheet.origin(self, declaration: Declaration, winner: Candidate?, theme: Size) -> Origin {

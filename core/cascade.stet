@@ -44,17 +44,17 @@ pub fn Cascade.winners(self, path: [Widget], candidates: [Candidate]) -> List<Ca
   winners
 }
 
-// Returns the states that each property depends on, in no order and perhaps repeated. A rule that
+// Returns the states that each property depends on. A rule that
 // ranks below the winner can't matter until the winner stops matching, so its states are left out.
 pub fn Cascade.relevant_states(
   self,
   path: [Widget],
   candidates: [Candidate],
   winners: [Candidate?],
-) -> List<List<WidgetState>> {
+) -> List<Set<WidgetState>> {
   from self
 
-  var relevant = List.filled(@properties.size, List<WidgetState>())
+  var relevant = List.filled(@properties.size, Set<WidgetState>())
   for candidate in candidates {
     if not @is_contender(candidate, winners, path) { continue }
 

@@ -29,21 +29,24 @@ pub fn Rules.add(edit self, take rule: Rule) {
 // Returns the numbers of the rules that could match a widget, in no order and perhaps repeated.
 pub fn Rules.shortlist(self, widget: Widget) -> List<Size> {
   var numbers = List<Size>()
-  @add_filed(any_widget, edit numbers)
-  @add_filed(widget.type_name, edit numbers)
-  if widget.id is some(id) { @add_filed(id, edit numbers) }
-  for class in widget.classes { @add_filed(class, edit numbers) }
+  @add_filed(any_widget, widget, edit numbers)
+  @add_filed(widget.type_name, widget, edit numbers)
+  if widget.id is some(id) { @add_filed(id, widget, edit numbers) }
+  for class in widget.classes { @add_filed(class, widget, edit numbers) }
   numbers
 }
 
-fn Rules.add_filed(self, name: Str, edit numbers: List<Size>) {
-  if @by_name.get(name) is some(filed) { numbers.extend(filed) }
+fn Rules.add_filed(self, name: Str, widget: Widget, edit numbers: List<Size>) {
+  filed = @by_name.get(name) else return
+  for number in filed {
+    if @all[number].selector.could_match(widget) { numbers.push(number) }
+  }
 }
 
 const any_widget = "*"
 
 // Picks the name that the fewest widgets are likely to have. An id, a class and a type that are
-// spelled alike share a list, which only makes a shortlist longer.
+// spelled alike share a list, which only leaves more to be sifted.
 fn filing_name(selector: Selector) -> Str {
   subject = selector.parts[selector.parts.size - 1]
   if subject.id is some(id) { return id }

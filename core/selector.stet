@@ -36,6 +36,11 @@ pub fn Selector.specificity(self) -> Specificity {
 // A selector *fits* a widget if it matches once its tests of states are left out.
 type Mode = matching | fitting
 
+// Returns false if the selector can't match a widget, whatever its states and ancestors are.
+pub fn Selector.could_match(self, widget: Widget) -> Bool {
+  @parts[@parts.size - 1].accepts(widget, :fitting)
+}
+
 // Returns whether the selector matches the widget at `depth`. It takes a step for each part and
 // ancestor, where backtracking could take exponential time.
 pub fn Selector.matches(self, path: [Widget], depth: Size) -> Bool {
