@@ -1,5 +1,6 @@
 // Selectors, such as `Dialog > Button.primary:hover`, and the widgets that they match.
 
+import ./matching { can_place, has_names, has_states, is_match, joins }
 import ./widget { Widget, WidgetState }
 
 // Where a part's widget has to be, in relation to that of the part before it.
@@ -45,12 +46,19 @@ pub fn Selector.could_match(self, widget: Widget) -> Bool {
 // ancestor, where backtracking could take exponential time.
 pub fn Selector.matches(self, path: [Widget], depth: Size) -> Bool {
   require depth < path.size
+  claim result == is_match(self, path, depth)
 
   if not @parts[@parts.size - 1].accepts(path[depth], :matching) { return false }
   if @parts.size == 1 { return true }
 
   var row = List.filled_by(depth + 1, at => @parts[0].accepts(path[at], :matching))
-  for index in 1..@parts.size { row = next_row(row, @parts[index], path, :matching) }
+  for index in 1..@parts.size {
+    invariant row.size == depth + 1
+    invariant every at in 0..=depth { row[at] == can_place(@parts, index - 1, path, at, true) }
+
+    row = next_row(row, @parts[index], path, :matching)
+  }
+
   row[depth]
 }
 
@@ -91,14 +99,27 @@ pub fn Selector.relevant_states(self, path: [Widget], depth: Size) -> List<Widge
 // This returns the row for one more part.
 fn next_row(previous: [Bool], part: Part, path: [Widget], mode: Mode) -> List<Bool> {
   require previous.size <= path.size
+  claim result.size == previous.size
+  claim every at in 0..previous.size {
+    result[at] == (part.accepts(path[at], mode) and follows(previous, part.link, at))
+  }
 
   var row = List.filled(previous.size, false), is_linked = false
   for depth, is_placed in previous {
+    invariant is_linked == follows(previous, part.link, depth)
+    invariant every at in 0..depth {
+      row[at] == (part.accepts(path[at], mode) and follows(previous, part.link, at))
+    }
+
     row[depth] = is_linked and part.accepts(path[depth], mode)
     is_linked = is_placed or (is_linked and part.link == :descendant)
   }
 
   row
+}
+
+spec fn follows(row: [Bool], link: Link, depth: Int) -> Bool {
+  any above in 0..row.size { row[above] and joins(link, above, depth) }
 }
 
 // Returns the places in a part's row that lead, by a link, to one of the next part's places.
@@ -115,6 +136,8 @@ fn places_before(next_places: [Bool], link: Link, row: [Bool]) -> List<Bool> {
 }
 
 fn Part.accepts(self, widget: Widget, mode: Mode) -> Bool {
+  claim result == (has_names(self, widget) and (mode == :fitting or has_states(self, widget)))
+
   (@type_name is none or @type_name == widget.type_name)
     and (@id is none or @id == widget.id)
     and @classes.all(class => widget.classes.has(class))

@@ -1,0 +1,41 @@
+// What it means for a selector to match, in the plainest terms. Only claims use this.
+
+import ./selector { Link, Part, Selector }
+import ./widget { Widget }
+
+pub spec fn has_names(part: Part, widget: Widget) -> Bool {
+  (part.type_name is none or part.type_name == widget.type_name)
+    and (part.id is none or part.id == widget.id)
+    and every class in part.classes { widget.classes.has(class) }
+}
+
+pub spec fn has_states(part: Part, widget: Widget) -> Bool {
+  every test in part.states { widget.states.has(test.state) == test.is_on }
+}
+
+pub spec fn joins(link: Link, above: Int, below: Int) -> Bool {
+  if link == :child { above == below - 1 } else { above < below }
+}
+
+// Says that a part can be placed at a depth, with the parts before it on that widget's ancestors.
+pub spec fn can_place(
+  parts: [Part],
+  index: Int,
+  path: [Widget],
+  depth: Int,
+  tests_states: Bool,
+) -> Bool {
+  decreases index
+
+  if not (0 <= index < parts.size and 0 <= depth < path.size) { return false }
+  has_names(parts[index], path[depth])
+    and (not tests_states or has_states(parts[index], path[depth]))
+    and (index == 0 or any above in 0..depth {
+      joins(parts[index].link, above, depth)
+        and can_place(parts, index - 1, path, above, tests_states)
+    })
+}
+
+pub spec fn is_match(selector: Selector, path: [Widget], depth: Int) -> Bool {
+  can_place(selector.parts, selector.parts.size - 1, path, depth, true)
+}
