@@ -7,6 +7,7 @@ import ./compiler/errors { CompileError, error_at }
 import ./compiler/styles { compile_styles }
 import ./compiler/tokens { Tokens, compile_tokens }
 import ./core/cascade { Candidate, Cascade }
+import ./core/precedence { is_winner }
 import ./core/rules { Declaration }
 import ./core/theme { Expression }
 import ./core/value { Value }
@@ -64,6 +65,16 @@ export fn Sheet.compile(source: Str) -> Sheet fails CompileError {
 // Resolves the last widget of a path. The widgets before it are its ancestors, from the root down.
 export fn Sheet.resolve(self, path: [Widget]) -> Style fails ResolveError {
   from self
+  claim if succeeds { result.properties.size == @cascade.properties.size }
+
+  // **The most specific matching rule wins,** and gives the property its value and its origin.
+  claim if succeeds {
+    every property in 0..result.properties.size {
+      winner = @cascade.winners(path, @cascade.candidates(path))[property]
+      is_winner(@cascade, path, property, winner)
+        and @comes_from(result.properties[property], property, winner, @theme_for(path))
+    }
+  }
 
   if path.is_empty() { fail :empty_path }
   theme = @theme_for(path)
@@ -87,6 +98,18 @@ export fn Sheet.resolve(self, path: [Widget]) -> Style fails ResolveError {
     properties,
     relevant_states: all_states.keys().sorted(),
   }
+}
+
+spec fn Sheet.comes_from(
+  self,
+  resolved: ResolvedProperty,
+  property: Size,
+  winner: Candidate?,
+  theme: Size,
+) -> Bool {
+  declaration = @cascade.declaration(property, winner)
+  resolved.value == @tokens.themes[theme].value_of(declaration.expression)
+    and resolved.origin == @origin(declaration, winner, theme)
 }
 
 fn Sheet.origin(self, declaration: Declaration, winner: Candidate?, theme: Size) -> Origin {

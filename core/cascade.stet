@@ -1,5 +1,6 @@
 // Decides which rule gives each property its value.
 
+import ./precedence { applies, is_genuine, is_winner }
 import ./rules { Declaration, Rules }
 import ./selector { Specificity }
 import ./widget { Widget, WidgetState }
@@ -15,9 +16,24 @@ pub Candidate is Ordered
 // A property's number is its index in `properties`.
 pub data Cascade { properties: List<Property>, rules: Rules }
 
+spec fn Cascade.has_all_candidates(self, path: [Widget], candidates: [Candidate]) -> Bool {
+  every candidate in candidates { is_genuine(self, path, candidate) }
+    and every depth in 0..path.size { @covers(path, candidates, depth) }
+}
+
+spec fn Cascade.covers(self, path: [Widget], candidates: [Candidate], depth: Int) -> Bool {
+  0 <= depth < path.size and every rule in 0..@rules.all.size {
+    if @rules.all[rule].selector.could_match(path[depth]) {
+      any candidate in candidates { candidate.depth == depth and candidate.rule == rule }
+    }
+  }
+}
+
 // Lists the rules that could match each widget. The nearest widget comes first, so that most of
 // its ancestors' rules are beaten before they have to be matched.
 pub fn Cascade.candidates(self, path: [Widget]) -> List<Candidate> {
+  claim @has_all_candidates(path, result)
+
   var candidates = List<Candidate>()
   for depth in reverse 0..path.size {
     for rule in @rules.shortlist(path[depth]) {
@@ -30,18 +46,60 @@ pub fn Cascade.candidates(self, path: [Widget]) -> List<Candidate> {
 
 // Returns the winner for each property, or none where it keeps its initial value.
 pub fn Cascade.winners(self, path: [Widget], candidates: [Candidate]) -> List<Candidate?> {
+  proved require @has_all_candidates(path, candidates)
+  claim result.size == @properties.size
+  claim every property in 0..result.size { is_winner(self, path, property, result[property]) }
+
   var winners = List<Candidate?>.filled(@properties.size, none)
-  for candidate in candidates {
+  for done, candidate in candidates {
+    invariant winners.size == @properties.size
+    invariant every property in 0..winners.size {
+      @leads(path, candidates, done, property, winners[property])
+    }
+
     rule = @rules.all[candidate.rule]
     if not @is_contender(candidate, winners, path) { continue }
     if not rule.selector.matches(path, candidate.depth) { continue }
 
+    spec before = winners
     for property, _ in rule.declarations {
+      invariant winners.size == before.size
+      invariant every each in 0..winners.size {
+        winners[each]
+          == if rule.declarations.has(each)
+              and not _rest.has(each)
+              and @would_win(candidate, each, before[each], path) {
+                candidate
+              } else {
+                before[each]
+              }
+      }
+
       if @would_win(candidate, property, winners[property], path) { winners[property] = candidate }
     }
   }
 
   winners
+}
+
+// Says that the leader is the best of those that apply among the first `count` candidates.
+spec fn Cascade.leads(
+  self,
+  path: [Widget],
+  candidates: [Candidate],
+  count: Int,
+  property: Int,
+  leader: Candidate?,
+) -> Bool {
+  (leader is none
+      or (leader is some(best)
+        and is_genuine(self, path, best)
+        and applies(self, path, property, best.depth, best.rule)))
+    and every at in 0..min(count, candidates.size) {
+      if applies(self, path, property, candidates[at].depth, candidates[at].rule) {
+        leader is some(best) and candidates[at] <= best
+      }
+    }
 }
 
 // Returns the states that each property depends on. A rule that

@@ -18,6 +18,16 @@ pub data Rule {
 // A rule's number is its index in `all`, which is in the sheet's order. `by_name` files each
 // number under one name that the rule's widget has to have.
 pub type Rules { pub readonly all: List<Rule> = [], by_name: Map<Text, List<Size>> = Map() }
+  claim every number in 0..@all.size {
+    is_filed(@by_name, filing_name(@all[number].selector), number)
+  }
+  claim every _, filed in @by_name {
+    every number in filed { number < @all.size }
+  }
+
+spec fn is_filed(by_name: Map<Text, List<Size>>, name: Str, number: Int) -> Bool {
+  by_name.get(name) is some(filed) and any each in filed { each == number }
+}
 
 pub fn Rules.new() -> Rules { Rules {} }
 
@@ -28,6 +38,11 @@ pub fn Rules.add(edit self, take rule: Rule) {
 
 // Returns the numbers of the rules that could match a widget, in no order and perhaps repeated.
 pub fn Rules.shortlist(self, widget: Widget) -> List<Size> {
+  claim every number in result { number < @all.size }
+  claim every number in 0..@all.size {
+    if @all[number].selector.could_match(widget) { result.has(number) }
+  }
+
   var numbers = List<Size>()
   @add_filed(any_widget, widget, edit numbers)
   @add_filed(widget.type_name, widget, edit numbers)
@@ -37,8 +52,20 @@ pub fn Rules.shortlist(self, widget: Widget) -> List<Size> {
 }
 
 fn Rules.add_filed(self, name: Str, widget: Widget, edit numbers: List<Size>) {
+  claim every number in numbers { number < @all.size or (old numbers).has(number) }
+  claim every number in old numbers { numbers.has(number) }
+  claim every number in 0..@all.size {
+    if is_filed(@by_name, name, number) and @all[number].selector.could_match(widget) {
+      numbers.has(number)
+    }
+  }
+
   filed = @by_name.get(name) else return
-  for number in filed {
+  for done, number in filed {
+    invariant every at in 0..done {
+      if @all[filed[at]].selector.could_match(widget) { numbers.has(filed[at]) }
+    }
+
     if @all[number].selector.could_match(widget) { numbers.push(number) }
   }
 }

@@ -39,6 +39,8 @@ type Mode = matching | fitting
 
 // Returns false if the selector can't match a widget, whatever its states and ancestors are.
 pub fn Selector.could_match(self, widget: Widget) -> Bool {
+  claim result == has_names(@parts[@parts.size - 1], widget)
+
   @parts[@parts.size - 1].accepts(widget, :fitting)
 }
 
