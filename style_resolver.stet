@@ -1,14 +1,15 @@
 // Compiles a style sheet, and resolves a widget's appearance from it.
 
-part explanations
+part explanations, guarantees
 
 import scan { LineIndex }
 import ./compiler/errors { CompileError, error_at }
 import ./compiler/styles { compile_styles }
 import ./compiler/tokens { Tokens, compile_tokens }
 import ./core/cascade { Candidate, Cascade }
-import ./core/precedence { is_winner }
+import ./core/precedence { is_relevant, is_winner }
 import ./core/rules { Declaration }
+import ./core/stability { agree_on, differ_only_in_states, same_winner }
 import ./core/theme { Expression }
 import ./core/value { Value }
 import ./core/widget { Widget, WidgetState }
@@ -46,8 +47,8 @@ pub data Origin {
 }
 
 // `depth` is the index in the path of the widget that the rule matched. If that isn't the last
-// one, the value was inherited.
-pub data MatchedRule { selector: Str, depth: Size }
+// one, the value was inherited. `number` counts the sheet's selectors from 0.
+pub data MatchedRule { selector: Str, depth: Size, number: Size }
 
 // A token, with the theme and the line whose definition of it was used.
 pub data TokenStep { name: Str, theme: Str, line: Int }
@@ -65,14 +66,32 @@ export fn Sheet.compile(source: Str) -> Sheet fails CompileError {
 // Resolves the last widget of a path. The widgets before it are its ancestors, from the root down.
 export fn Sheet.resolve(self, path: [Widget]) -> Style fails ResolveError {
   from self
+  claim succeeds == @can_resolve(path)
   claim if succeeds { result.properties.size == @cascade.properties.size }
+  claim if succeeds { result.theme == @tokens.theme_names[@theme_for(path)] }
 
-  // **The most specific matching rule wins,** and gives the property its value and its origin.
+  // **The most specific matching rule wins.**
   claim if succeeds {
     every property in 0..result.properties.size {
-      winner = @cascade.winners(path, @cascade.candidates(path))[property]
-      is_winner(@cascade, path, property, winner)
-        and @comes_from(result.properties[property], property, winner, @theme_for(path))
+      @is_decided(path, property, result.properties[property])
+    }
+  }
+
+  // It's the winner that gives the property its value and its origin.
+  claim if succeeds {
+    every property in 0..result.properties.size {
+      resolved = result.properties[property]
+      winner = @winner_of(resolved.origin)
+      declaration = @cascade.declaration(property, winner)
+      resolved.name == @cascade.properties[property].name
+        and resolved.value == @tokens.themes[@theme_for(path)].value_of(declaration.expression)
+        and resolved.origin == @origin(declaration, winner, @theme_for(path))
+    }
+  }
+
+  claim if succeeds {
+    every property in result.properties {
+      every state in property.depends_on { result.relevant_states.has(state) }
     }
   }
 
@@ -87,33 +106,58 @@ export fn Sheet.resolve(self, path: [Widget]) -> Style fails ResolveError {
       name: @cascade.properties[property].name,
       value: @tokens.themes[theme].value_of(declaration.expression),
       origin: @origin(declaration, winners[property], theme),
-      depends_on: states[property].keys().sorted(),
+      depends_on: in_order(states[property]),
     }
   })
 
-  var all_states = Set<WidgetState>()
-  for each in states { all_states.add_all(each) }
   Style {
     theme: @tokens.theme_names[theme],
     properties,
-    relevant_states: all_states.keys().sorted(),
+    relevant_states: in_order(union_of(states)),
   }
 }
 
-spec fn Sheet.comes_from(
-  self,
-  resolved: ResolvedProperty,
-  property: Size,
-  winner: Candidate?,
-  theme: Size,
-) -> Bool {
-  declaration = @cascade.declaration(property, winner)
-  resolved.value == @tokens.themes[theme].value_of(declaration.expression)
-    and resolved.origin == @origin(declaration, winner, theme)
+fn in_order(states: Set<WidgetState>) -> List<WidgetState> {
+  claim every state: WidgetState { result.has(state) == states.has(state) }
+
+  states.keys().sorted()
+}
+
+fn union_of(sets: [Set<WidgetState>]) -> Set<WidgetState> {
+  claim every set in sets {
+    every state in set { result.has(state) }
+  }
+
+  var union = Set<WidgetState>()
+  for set in sets { union.add_all(set) }
+  union
+}
+
+spec fn Sheet.can_resolve(self, path: [Widget]) -> Bool {
+  if nearest_theme(path) is some(name) { @tokens.theme_numbers.has(name) } else { path.size > 0 }
+}
+
+// Says that the origin names the rule that has to win, and that each state that could unseat that
+// rule is reported.
+spec fn Sheet.is_decided(self, path: [Widget], property: Int, resolved: ResolvedProperty) -> Bool {
+  winner = @winner_of(resolved.origin)
+  is_winner(@cascade, path, property, winner) and every state: WidgetState {
+    if is_relevant(@cascade, path, property, winner, state) { resolved.depends_on.has(state) }
+  }
+}
+
+spec fn Sheet.winner_of(self, origin: Origin) -> Candidate? {
+  matched = try origin.rule
+  rule = try @cascade.rules.all.get(matched.number)
+  Candidate { depth: matched.depth, specificity: rule.specificity, rule: matched.number }
 }
 
 fn Sheet.origin(self, declaration: Declaration, winner: Candidate?, theme: Size) -> Origin {
   from self
+  claim result.line == declaration.line and (result.rule is none) == (winner is none)
+  claim if winner is some(best) and result.rule is some(rule) {
+    rule.depth == best.depth and rule.number == best.rule
+  }
 
   Origin {
     rule: if winner is some(candidate) { @matched_rule(candidate) } else { none },
@@ -123,7 +167,11 @@ fn Sheet.origin(self, declaration: Declaration, winner: Candidate?, theme: Size)
 }
 
 fn Sheet.matched_rule(self, candidate: Candidate) -> MatchedRule {
-  MatchedRule { selector: @cascade.rules.all[candidate.rule].selector_text, depth: candidate.depth }
+  MatchedRule {
+    selector: @cascade.rules.all[candidate.rule].selector_text,
+    depth: candidate.depth,
+    number: candidate.rule,
+  }
 }
 
 fn Sheet.token_steps(self, start: Expression, theme: Size) -> List<TokenStep> {
@@ -142,13 +190,12 @@ fn Sheet.token_steps(self, start: Expression, theme: Size) -> List<TokenStep> {
   steps
 }
 
-// Returns the number of the nearest widget's theme, or the base theme's if none has one.
+// Returns the number of the widget's theme, which is the base theme if the path names none.
 fn Sheet.theme_for(self, path: [Widget]) -> Size fails ResolveError {
-  for widget in reverse path {
-    if widget.theme is some(name) {
-      return @tokens.theme_numbers.get(name) else fail :unknown_theme(name)
-    }
-  }
+  name = nearest_theme(path) else return 0
+  @tokens.theme_numbers.get(name) else fail :unknown_theme(name)
+}
 
-  0
+fn nearest_theme(path: [Widget]) -> Str? {
+  (try path.last_where(widget => widget.theme is not none)).theme
 }

@@ -79,7 +79,7 @@ test "an origin names the rule, the widget that it matched and each token on the
   expect style.theme == "dark"
   expect style.properties.map(property => property.origin) == [
     Origin {
-      rule: MatchedRule { selector: "Dialog > Row", depth: 1 },
+      rule: MatchedRule { selector: "Dialog > Row", depth: 1, number: 0 },
       line: 5,
       tokens: [
         TokenStep { name: "text", theme: "base", line: 1 },
@@ -87,7 +87,7 @@ test "an origin names the rule, the widget that it matched and each token on the
       ],
     },
     Origin { rule: none, line: 3, tokens: [] },
-    Origin { rule: MatchedRule { selector: "Button", depth: 2 }, line: 7, tokens: [] },
+    Origin { rule: MatchedRule { selector: "Button", depth: 2, number: 1 }, line: 7, tokens: [] },
   ]
 }
 

@@ -1,6 +1,7 @@
 // Decides which rule gives each property its value.
 
-import ./precedence { applies, is_genuine, is_winner }
+import ./matching { is_tested }
+import ./precedence { applies, is_genuine, is_relevant, is_winner, loses_to, offers }
 import ./rules { Declaration, Rules }
 import ./selector { Specificity }
 import ./widget { Widget, WidgetState }
@@ -102,8 +103,8 @@ spec fn Cascade.leads(
     }
 }
 
-// Returns the states that each property depends on. A rule that
-// ranks below the winner can't matter until the winner stops matching, so its states are left out.
+// Returns the states that each property depends on. A rule that ranks below the winner can't matter
+// until the winner stops matching, so its states are left out.
 pub fn Cascade.relevant_states(
   self,
   path: [Widget],
@@ -111,14 +112,42 @@ pub fn Cascade.relevant_states(
   winners: [Candidate?],
 ) -> List<Set<WidgetState>> {
   from self
+  proved require @has_all_candidates(path, candidates) and winners.size == @properties.size
+  claim result.size == @properties.size
+  claim every property in 0..result.size {
+    every state: WidgetState {
+      if is_relevant(self, path, property, winners[property], state) { result[property].has(state) }
+    }
+  }
 
   var relevant = List.filled(@properties.size, Set<WidgetState>())
-  for candidate in candidates {
+  for done, candidate in candidates {
+    invariant relevant.size == @properties.size
+    invariant every property in 0..relevant.size {
+      every at in 0..done {
+        @is_counted(path, candidates[at], property, winners[property], relevant[property])
+      }
+    }
+
     if not @is_contender(candidate, winners, path) { continue }
 
     rule = @rules.all[candidate.rule]
     states = rule.selector.relevant_states(path, candidate.depth)
+    spec before = relevant
     for property, _ in rule.declarations {
+      invariant relevant.size == before.size
+      invariant every each in 0..relevant.size {
+        every state in before[each] { relevant[each].has(state) }
+      }
+
+      invariant every each in 0..relevant.size {
+        if rule.declarations.has(each)
+            and not _rest.has(each)
+            and @would_win(candidate, each, winners[each], path) {
+          every state in states { relevant[each].has(state) }
+        }
+      }
+
       if @would_win(candidate, property, winners[property], path) {
         relevant[property].extend(states)
       }
@@ -126,6 +155,24 @@ pub fn Cascade.relevant_states(
   }
 
   relevant
+}
+
+// Says that a set has a candidate's states, if that candidate could decide the property.
+spec fn Cascade.is_counted(
+  self,
+  path: [Widget],
+  candidate: Candidate,
+  property: Int,
+  winner: Candidate?,
+  states: Set<WidgetState>,
+) -> Bool {
+  not offers(self, path, property, candidate.depth, candidate.rule)
+    or loses_to(self, candidate.depth, candidate.rule, winner)
+    or every state: WidgetState {
+      if is_tested(@rules.all[candidate.rule].selector, path, candidate.depth, state) {
+        states.has(state)
+      }
+    }
 }
 
 fn Cascade.is_contender(self, candidate: Candidate, leaders: [Candidate?], path: [Widget]) -> Bool {

@@ -1,9 +1,9 @@
 // Which rule has to win, in the plainest terms. Only claims use this.
 
 import ./cascade { Candidate, Cascade }
-import ./matching { is_match }
+import ./matching { is_match, is_tested }
 import ./selector { Specificity }
-import ./widget { Widget }
+import ./widget { Widget, WidgetState }
 
 // Says that a rule would give the path's last widget a property, if it matched at this depth.
 pub spec fn offers(cascade: Cascade, path: [Widget], property: Int, depth: Int, rule: Int) -> Bool {
@@ -66,4 +66,21 @@ pub spec fn is_winner(cascade: Cascade, path: [Widget], property: Int, winner: C
         }
       }
     }
+}
+
+// Says that a state is tested by the winner, or by a rule that would beat it.
+pub spec fn is_relevant(
+  cascade: Cascade,
+  path: [Widget],
+  property: Int,
+  winner: Candidate?,
+  state: WidgetState,
+) -> Bool {
+  any depth in 0..path.size {
+    any rule in 0..cascade.rules.all.size {
+      offers(cascade, path, property, depth, rule)
+        and not loses_to(cascade, depth, rule, winner)
+        and is_tested(cascade.rules.all[rule].selector, path, depth, state)
+    }
+  }
 }

@@ -1,6 +1,6 @@
 // Selectors, such as `Dialog > Button.primary:hover`, and the widgets that they match.
 
-import ./matching { can_place, has_names, has_states, is_match, joins }
+import ./matching { can_place, has_names, has_states, is_match, is_tested, is_used, joins }
 import ./widget { Widget, WidgetState }
 
 // Where a part's widget has to be, in relation to that of the part before it.
@@ -70,6 +70,9 @@ pub fn Selector.matches(self, path: [Widget], depth: Size) -> Bool {
 pub fn Selector.relevant_states(self, path: [Widget], depth: Size) -> List<WidgetState> {
   from self
   require depth < path.size
+  claim every state: WidgetState {
+    if is_tested(self, path, depth, state) { result.has(state) }
+  }
 
   var states = List<WidgetState>()
   if @parts.all(part => part.states.is_empty()) { return states }
@@ -77,6 +80,9 @@ pub fn Selector.relevant_states(self, path: [Widget], depth: Size) -> List<Widge
   var rows = List<List<Bool>>()
   rows.push(List.filled_by(depth + 1, at => @parts[0].accepts(path[at], :fitting)))
   for index in 1..@parts.size {
+    invariant rows.size == index
+    invariant every each in 0..index { is_row(rows[each], @parts, each, path, depth) }
+
     rows.push(next_row(rows[index - 1], @parts[index], path, :fitting))
   }
 
@@ -84,13 +90,48 @@ pub fn Selector.relevant_states(self, path: [Widget], depth: Size) -> List<Widge
   var places = List.filled(depth + 1, false)
   places[depth] = rows[@parts.size - 1][depth]
   for index in reverse 0..@parts.size {
-    for at, is_placed in places {
-      if not is_placed { continue }
-      for test in @parts[index].states { states.push(WidgetState { depth: at, state: test.state }) }
+    invariant places.size == depth + 1
+    invariant index == 0
+      or every at in 0..=depth { places[at] == is_used(@parts, index - 1, path, at, depth) }
+    invariant every done in index..@parts.size {
+      every state: WidgetState {
+        if is_used(@parts, done, path, state.depth, depth) and @parts[done].tests(state.state) {
+          states.has(state)
+        }
+      }
     }
 
+    states.append(@parts[index].states_at(places))
     if index > 0 {
       places = places_before(places, @parts[index].link, rows[index - 1])
+    }
+  }
+
+  states
+}
+
+spec fn is_row(row: [Bool], parts: [Part], index: Int, path: [Widget], depth: Int) -> Bool {
+  row.size == depth + 1
+    and every at in 0..=depth { row[at] == can_place(parts, index, path, at, false) }
+}
+
+spec fn Part.tests(self, state: Str) -> Bool {
+  any test in @states { test.state == state }
+}
+
+// Returns the states that a part tests, at each of its places.
+fn Part.states_at(self, places: [Bool]) -> List<WidgetState> {
+  from self
+  claim every state: WidgetState {
+    if state.depth < places.size and places[state.depth] and @tests(state.state) {
+      result.has(state)
+    }
+  }
+
+  var states = List<WidgetState>()
+  for test in @states {
+    for depth, is_placed in places {
+      if is_placed { states.push(WidgetState { depth, state: test.state }) }
     }
   }
 
@@ -127,14 +168,25 @@ spec fn follows(row: [Bool], link: Link, depth: Int) -> Bool {
 // Returns the places in a part's row that lead, by a link, to one of the next part's places.
 fn places_before(next_places: [Bool], link: Link, row: [Bool]) -> List<Bool> {
   require next_places.size == row.size
+  claim result.size == row.size
+  claim every at in 0..row.size { result[at] == (row[at] and precedes(next_places, link, at)) }
 
   var places = List.filled(row.size, false), is_linked = false
   for depth in reverse 0..row.size {
+    invariant is_linked == precedes(next_places, link, depth - 1)
+    invariant every at in depth..row.size {
+      places[at] == (row[at] and precedes(next_places, link, at))
+    }
+
     places[depth] = is_linked and row[depth]
     is_linked = next_places[depth] or (is_linked and link == :descendant)
   }
 
   places
+}
+
+spec fn precedes(row: [Bool], link: Link, depth: Int) -> Bool {
+  any below in 0..row.size { row[below] and joins(link, depth, below) }
 }
 
 fn Part.accepts(self, widget: Widget, mode: Mode) -> Bool {

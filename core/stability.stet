@@ -1,0 +1,127 @@
+// Why changing states that aren't relevant can't change a winner. Only proofs use this.
+
+import ./cascade { Candidate, Cascade }
+import ./matching { can_place, has_states, is_match, is_tested, is_used, joins }
+import ./precedence { applies, is_relevant, is_winner, loses_to, offers }
+import ./selector { Part, Selector }
+import ./widget { Widget, WidgetState }
+
+pub spec fn differ_only_in_states(a: [Widget], b: [Widget]) -> Bool {
+  a.size == b.size and every depth in 0..a.size {
+    a[depth].type_name == b[depth].type_name
+      and a[depth].id == b[depth].id
+      and a[depth].classes == b[depth].classes
+      and a[depth].theme == b[depth].theme
+  }
+}
+
+pub spec fn agree_on(a: [Widget], b: [Widget], state: WidgetState) -> Bool {
+  state.depth >= min(a.size, b.size)
+    or a[state.depth].states.has(state.state) == b[state.depth].states.has(state.state)
+}
+
+pub proof fn same_winner(
+  cascade: Cascade,
+  a: [Widget],
+  b: [Widget],
+  property: Int,
+  winner: Candidate?,
+  other_winner: Candidate?,
+) {
+  require differ_only_in_states(a, b)
+  require is_winner(cascade, a, property, winner) and is_winner(cascade, b, property, other_winner)
+  require every state: WidgetState {
+    if is_relevant(cascade, a, property, winner, state) { agree_on(a, b, state) }
+  }
+
+  claim winner == other_winner
+
+  if winner is some(best) {
+    same_match(cascade.rules.all[best.rule].selector, a, b, best.depth)
+    prove applies(cascade, b, property, best.depth, best.rule)
+  }
+
+  if other_winner is some(rival) {
+    prove not loses_to(cascade, rival.depth, rival.rule, winner)
+    same_match(cascade.rules.all[rival.rule].selector, a, b, rival.depth)
+    prove applies(cascade, a, property, rival.depth, rival.rule)
+  }
+}
+
+proof fn same_match(selector: Selector, a: [Widget], b: [Widget], depth: Int) {
+  require differ_only_in_states(a, b)
+  require every state: WidgetState {
+    if is_tested(selector, a, depth, state) { agree_on(a, b, state) }
+  }
+
+  claim is_match(selector, a, depth) == is_match(selector, b, depth)
+
+  last = selector.parts.size - 1
+  if can_place(selector.parts, last, a, depth, false) {
+    same_placing(selector, a, b, depth, last, depth)
+  } else {
+    match_needs_fit(selector.parts, a, b, last, depth)
+  }
+}
+
+// Where a part is used, its states are tested, so the paths agree there. Each place for the part
+// before it either is used too or doesn't fit.
+proof fn same_placing(
+  selector: Selector,
+  a: [Widget],
+  b: [Widget],
+  depth: Int,
+  index: Int,
+  at: Int,
+) {
+  decreases index
+  require differ_only_in_states(a, b)
+    and is_used(selector.parts, index, a, at, depth)
+    and at <= depth
+  require every state: WidgetState {
+    if is_tested(selector, a, depth, state) { agree_on(a, b, state) }
+  }
+
+  claim can_place(selector.parts, index, a, at, true)
+    == can_place(selector.parts, index, b, at, true)
+
+  parts = selector.parts
+  prove every test in parts[index].states {
+    a[at].states.has(test.state) == b[at].states.has(test.state)
+  } by {
+    prove is_tested(selector, a, depth, WidgetState { depth: at, state: test.state })
+  }
+
+  if index > 0 {
+    prove every above in 0..at {
+      if joins(parts[index].link, above, at) {
+        can_place(parts, index - 1, a, above, true) == can_place(parts, index - 1, b, above, true)
+      }
+    } by {
+      if can_place(parts, index - 1, a, above, false) {
+        same_placing(selector, a, b, depth, index - 1, above)
+      } else {
+        match_needs_fit(parts, a, b, index - 1, above)
+      }
+    }
+  }
+}
+
+proof fn match_needs_fit(parts: [Part], a: [Widget], b: [Widget], index: Int, at: Int) {
+  decreases index
+  require differ_only_in_states(a, b)
+  claim if can_place(parts, index, a, at, true) or can_place(parts, index, b, at, true) {
+    can_place(parts, index, a, at, false)
+  }
+
+  if index > 0 {
+    prove every above in 0..at {
+      if can_place(parts, index - 1, a, above, true)
+          or can_place(parts, index - 1, b, above, true) {
+        can_place(parts, index - 1, a, above, false)
+      }
+    } by {
+      match_needs_fit(parts, a, b, index - 1, above)
+    }
+  }
+}
