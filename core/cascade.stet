@@ -53,7 +53,6 @@ pub fn Cascade.winners(self, path: [Widget], candidates: [Candidate]) -> List<Ca
 
   var winners = List<Candidate?>.filled(@properties.size, none)
   for done, candidate in candidates {
-    invariant winners.size == @properties.size
     invariant every property in 0..winners.size {
       @leads(path, candidates, done, property, winners[property])
     }
@@ -64,7 +63,6 @@ pub fn Cascade.winners(self, path: [Widget], candidates: [Candidate]) -> List<Ca
 
     spec before = winners
     for property, _ in rule.declarations {
-      invariant winners.size == before.size
       invariant every each in 0..winners.size {
         winners[each]
           == if rule.declarations.has(each)

@@ -55,7 +55,6 @@ pub fn Selector.matches(self, path: [Widget], depth: Size) -> Bool {
 
   var row = List.filled_by(depth + 1, at => @parts[0].accepts(path[at], :matching))
   for index in 1..@parts.size {
-    invariant row.size == depth + 1
     invariant every at in 0..=depth { row[at] == can_place(@parts, index - 1, path, at, true) }
 
     row = next_row(row, @parts[index], path, :matching)
@@ -150,9 +149,6 @@ fn next_row(previous: [Bool], part: Part, path: [Widget], mode: Mode) -> List<Bo
   var row = List.filled(previous.size, false), is_linked = false
   for depth, is_placed in previous {
     invariant is_linked == follows(previous, part.link, depth)
-    invariant every at in 0..depth {
-      row[at] == (part.accepts(path[at], mode) and follows(previous, part.link, at))
-    }
 
     row[depth] = is_linked and part.accepts(path[depth], mode)
     is_linked = is_placed or (is_linked and part.link == :descendant)
@@ -174,9 +170,6 @@ fn places_before(next_places: [Bool], link: Link, row: [Bool]) -> List<Bool> {
   var places = List.filled(row.size, false), is_linked = false
   for depth in reverse 0..row.size {
     invariant is_linked == precedes(next_places, link, depth - 1)
-    invariant every at in depth..row.size {
-      places[at] == (row[at] and precedes(next_places, link, at))
-    }
 
     places[depth] = is_linked and row[depth]
     is_linked = next_places[depth] or (is_linked and link == :descendant)

@@ -36,15 +36,13 @@ pub proof fn same_winner(
 
   claim winner == other_winner
 
+  // The winner still matches, and anything that outranks it still doesn't.
   if winner is some(best) {
     same_match(cascade.rules.all[best.rule].selector, a, b, best.depth)
-    prove applies(cascade, b, property, best.depth, best.rule)
   }
 
   if other_winner is some(rival) {
-    prove not loses_to(cascade, rival.depth, rival.rule, winner)
     same_match(cascade.rules.all[rival.rule].selector, a, b, rival.depth)
-    prove applies(cascade, a, property, rival.depth, rival.rule)
   }
 }
 

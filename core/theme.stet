@@ -68,12 +68,7 @@ pub fn Theme.new(take definitions: List<Definition>) -> Theme fails TokenCycle {
   // The order puts each token after the one that it refers to, so no placeholder is ever read.
   var values = List.filled(definitions.size, Value.size(0))
   for done, token in order {
-    invariant values.size == definitions.size
     invariant every at in 0..done { leads_to(definitions, order[at], values[order[at]], done) }
-
-    prove if definitions[token].expression is :token(target) {
-      any at in 0..done { order[at] == target }
-    }
 
     prove every at in 0..done {
       leads_to(definitions, order[at], values[order[at]], done + 1)
