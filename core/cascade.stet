@@ -197,6 +197,12 @@ pub fn Cascade.reaches(self, candidate: Candidate, property: Size, path: [Widget
 
 // Returns the declaration that a property gets its value from.
 pub fn Cascade.declaration(self, property: Size, winner: Candidate?) -> Declaration {
+  claim if winner is some(best) {
+    @rules.all[best.rule].declarations.get(property) == result
+  } else {
+    @properties[property].initial == result
+  }
+
   candidate = winner else return @properties[property].initial
   @rules.all[candidate.rule].declarations.get(property) else panic("a winner sets its property")
 }

@@ -82,7 +82,14 @@ pub fn Theme.new(take definitions: List<Definition>) -> Theme fails TokenCycle {
   Theme { definitions, values }
 }
 
-pub fn Theme.value_of(self, expression: Expression) -> Value { evaluate(expression, @values) }
+pub fn Theme.value_of(self, expression: Expression) -> Value {
+  claim match expression {
+    :literal(literal) => result == literal
+    :token(token) => leads_to(@definitions, token, result, @definitions.size)
+  }
+
+  evaluate(expression, @values)
+}
 
 fn evaluate(expression: Expression, values: [Value]) -> Value {
   match expression {
