@@ -14,3 +14,12 @@ SPEC.md is a short brief, so these were decided here.
 4. Every property gets a value, and the origin given for it is where that value really came from.
 5. Only an inherited property comes from an ancestor, and then from the nearest one that has a matching rule for it.
 6. No sheet and no widget, however malformed, crashes the toolkit.
+
+## Other rules
+- Types, ids, classes and states aren't declared. A widget may have ones that the sheet never mentions, and a misspelled one in a selector just doesn't match.
+- Only the theme that's in effect has to exist. An unknown theme on an ancestor is no error if a nearer widget names another.
+- Tokens and properties may be used before they're declared. A theme can only change tokens, and can't add any.
+- A sheet's first mistake is reported, looking at syntax first, then tokens and themes, then properties and rules.
+- A comment inside a selector counts as a space.
+- A size with more than three decimals is refused, and never rounded.
+- In C++, an empty id or theme means that the widget has none.

@@ -1,3 +1,78 @@
 # Component style resolver
 
-A library for C++ toolkits that compiles themes, tokens and style rules, and resolves a widget's appearance.
+A library for C++ toolkits. It compiles a sheet of tokens, themes and style rules. Given a widget with its ancestors and states, it returns each property's value, where that came from, and which state changes call for a restyle. Layout and painting stay with the toolkit.
+
+## Build it and run the demo
+```sh
+stet build --lib c style_resolver.stet -o dist/c   # To ship it, write release in place of build.
+cc -O2 -c dist/c/style_resolver_rt.c -o dist/rt.o
+c++ -std=c++17 -O2 -Idist/c -Ihosts/cpp hosts/cpp/demo.cpp dist/rt.o dist/c/libstyle_resolver.a -pthread -o dist/demo
+dist/demo
+```
+The demo asks why a disabled button in a dark dialog came out blue:
+```text
+background is #8ab4f8 in theme dark
+  set by `Dialog Button.primary` on line 13
+  through $accent, from theme base on line 4
+  through $blue, from theme dark on line 5
+  `Button:disabled` on line 12 matches Button[2], but is less specific
+  depends on no state
+```
+`test/hosts.sh` builds and runs the demo, the C++ tests and the timings.
+
+## Call it
+[hosts/cpp/style_resolver.hpp](hosts/cpp/style_resolver.hpp) has the whole interface. Build this as you did the demo.
+```cpp
+#include <iostream>
+#include "style_resolver.hpp"
+
+int main() {
+  // This throws style::CompileError, with a line and a column, if the sheet has a mistake.
+  style::Sheet sheet("@property padding: 4px; Dialog Button:hover { padding: 6px; }");
+
+  // A path goes from the root down to the widget. Each item is {type, id, classes, states, theme}.
+  style::Path path = {{"Dialog"}, {"Button", "ok", {"primary"}, {"hover"}}};
+  style::Style look = sheet.resolve(path);
+
+  const style::Property &padding = look.at("padding");
+  std::cout << padding.pixels() << '\n';                // 6
+  std::cout << padding.origin.rule->selector << '\n';   // Dialog Button:hover
+  std::cout << look.needs_restyle(1, "hover") << '\n';  // 1, where path[1] is the button
+  std::cout << look.needs_restyle(0, "hover") << '\n';  // 0
+  std::cout << sheet.explain(path, "padding");
+}
+```
+Keep each widget's Style. When a state changes, ask `needs_restyle` for that widget and for those inside it. Always resolve again if a type, id, class, theme or parent changes. Any number of threads can share a Sheet.
+
+## Write a sheet
+```text
+@token blue: #1a73e8;              // The @token lines make up the theme "base".
+@token accent: $blue;              /* A token can refer to another. */
+@token gap: 8px;
+
+@theme dark { blue: #8ab4f8; }     // This changes $accent too.
+@theme roomy extends dark { gap: 12px; }
+
+@property background: #0000;       // Each property is declared with its initial value.
+@property padding: 0;
+@inherited color: #202124;         // This one passes from a widget to those inside it.
+
+Button, .chip { padding: $gap; }
+Dialog#save > Row Button.primary:hover:!disabled { background: $accent; }
+```
+- **Values** are colors (`#rgb`, `#rgba`, `#rrggbb` or `#rrggbbaa`) and sizes (`0`, or `px` with up to three decimals). A token or a property keeps the kind that it's declared with.
+- **Selectors** have a type or `*`, an `#id`, any `.classes`, and states that have to be on (`:hover`) or off (`:!hover`). A space means any ancestor, and `>` means the parent. Names are made of ASCII letters, digits, `-` and `_`, and case matters.
+- **The winner** has the most ids, then the most classes and states, then the most types. The later rule wins a tie. If no rule matches, an inherited property comes from the nearest ancestor that has one, and otherwise a property has its initial value.
+- **A widget's theme** is the nearest one on its path, or else `base`. All of its tokens are looked up there, even those that it inherits. A theme extends `base` or an earlier theme.
+- **A sheet is refused** for a token cycle in any theme, an unknown token, property or parent theme, a name that's declared or set twice, or a value of the wrong kind.
+
+## What's proved
+These hold for every compiled sheet and every path, in calls that return.
+- **The right rule wins.** The rule that an origin names matches, and outranks every other that applies, in the order given above. An origin names no rule only if none applies. The property's value comes from that rule's declaration, or else the initial one. Counting a selector's ids, classes and types is only tested.
+- **Unreported states change nothing.** However many of them change, the theme and every property's value and origin stay the same. That also holds for each property and its own `depends_on`. That the reports themselves stay the same, and list no more than NOTES.md says, is only tested.
+- **No compiled theme has a token cycle.** Each token's references end at a value, and that's the token's value. Gathering a theme's definitions from the sheet is only tested, and so is accepting every sheet that has no cycle.
+
+Also only tested are reading a sheet and its error messages, picking the nearest theme, the selector text, lines and tokens in an origin, `explain`, and the C++ header. The tests compare random sheets with plain models, and try damaged ones. Indexes and the UTF-8 of what C++ passes are checked at run time, and the header throws `style::Error` if a check fails.
+
+## Speed
+With 10,000 rules, 2,000 tokens, 20 themes and 40 properties, compiling took about 50 ms, and resolving a widget 12 deep about 90 µs (hosts/cpp/large.cpp). Each theme keeps about 60 bytes for every token. Resolving can take time in proportion to the square of a path's depth, and took 0.15 s at 2,000 deep.
