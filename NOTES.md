@@ -21,5 +21,6 @@ SPEC.md is a short brief, so these were decided here.
 - Tokens and properties may be used before they're declared. A theme can only change tokens, and can't add any.
 - A sheet's first mistake is reported, looking at syntax first, then tokens and themes, then properties and rules.
 - A comment inside a selector counts as a space.
-- A size with more than three decimals is refused, and never rounded.
+- A size with more than three decimals is refused, even if they're zeros, and never rounded. So is one with an exponent, such as `1e3px`.
+- A size may have a sign, and needs digits on only one side of its point, as in `-.5px` or `+1.px`.
 - In C++, an empty id or theme means that the widget has none.

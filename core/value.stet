@@ -20,7 +20,14 @@ pub fn Value.kind(self) -> ValueKind {
 pub fn Value.parse(text: Str) -> Value? {
   if text.strip_prefix("#") is some(digits) { return :color(try parse_color(digits)) }
   if text == "0" { return :size(0) }
-  :size(try Pixels.read(try text.strip_suffix("px")))
+  :size(try parse_pixels(try text.strip_suffix("px")))
+}
+
+// `Pixels.read` alone would also take an exponent, and zeros after the third decimal.
+fn parse_pixels(number: Str) -> Pixels? {
+  if number.has('e') or number.has('E') { return none }
+  if number.cut('.').1 is some(decimals) and decimals.size > 3 { return none }
+  Pixels.read(number)
 }
 
 // Reads rgb, rgba, rrggbb or rrggbbaa. In the short forms, each digit stands for two.
