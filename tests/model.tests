@@ -1,39 +1,8 @@
-// A slow, plain resolver that's written from the spec, and calls nothing of the library's. It has
-// few names, so that random rules often compete.
+// A slow, plain resolver that's written from the spec, and calls nothing of the library's. It goes
+// by names, and looks everything up in the draft each time.
 
-import random { Rng }
 import /core/widget { Widget }
-
-pub const state_names: List<Text> = ["hover", "focus"]
-const type_names: List<Text> = ["A", "B"]
-const class_names: List<Text> = ["x", "y", "A"]  // A class may be spelled like a type or an id.
-const id_names: List<Text> = ["x", "z"]
-
-// Properties p0 and p1 are inherited, and p2 isn't.
-pub const property_count = 3
-const declarations = "@inherited p0: 0; @inherited p1: 0; @property p2: 0;"
-
-// Each test is a sigil and a name, as in (".", "x"). A type has no sigil.
-data Step { is_child: Bool, tests: List<(Text, Text)> }
-
-// Rule number n sets its properties to n + 1 pixels, on line n + 2.
-pub data ModelRule { steps: List<Step>, properties: List<Int> }
-
-pub fn source_of(rules: [ModelRule]) -> Text {
-  var source: Text = declarations
-  for number, rule in rules {
-    source.add("\n")
-    for index, step in rule.steps {
-      if index > 0 and step.is_child { source.add("> ") }
-      if not step.tests.any(test => test.0 == "") { source.add("*") }
-      source.add(step.tests.map(test => test.0 + test.1).join("") + " ")
-    }
-
-    source.add("\{ {rule.properties.map(property => "p{property}: {number + 1}px;").join(" ")} }")
-  }
-
-  source
-}
+import ./drafts { Draft, Property, Setting, Step }
 
 fn passes(test: (Text, Text), widget: Widget) -> Bool {
   (sigil, name) = test
@@ -63,80 +32,129 @@ fn placements(steps: [Step], path: [Widget], depth: Int) -> List<List<Int>> {
   found
 }
 
-fn is_match(rule: ModelRule, path: [Widget], depth: Int) -> Bool {
-  placements(rule.steps, path, depth).any(depths => {
-    every at in 0..depths.size {
-      rule.steps[at].tests.all(test => passes(test, path[depths[at]]))
-    }
+fn is_match(steps: [Step], path: [Widget], depth: Int) -> Bool {
+  placements(steps, path, depth).any(depths => {
+    every at in 0..depths.size { steps[at].tests.all(test => passes(test, path[depths[at]])) }
   })
 }
 
-fn weight(rule: ModelRule) -> Int {
-  rule.steps.sum(step => step.tests.sum(test => match test.0 {
+fn weight(steps: [Step]) -> Int {
+  steps.sum(step => step.tests.sum(test => match test.0 {
     "#" => 10_000
     "" => 1
     else => 100
   }))
 }
 
-// `source` is the winning rule's number and the depth where it matched.
-pub data Answer { source: (Int, Int)?, states: List<(Int, Text)> }
+// Prints each step's type, id, classes and states, in that order.
+fn printed(steps: [Step]) -> Text {
+  var text = ""
+  for index, step in steps {
+    if index > 0 {
+      text.add(if step.is_child { " > " } else { " " })
+    }
 
-// Tries the rules from the strongest down, on the widget and then perhaps on each ancestor.
-pub fn answer(rules: [ModelRule], path: [Widget], property: Int) -> Answer {
-  order = List.filled_by(rules.size, number => number).sorted_by(number => weight(rules[number]))
-  var states = Set<(Int, Text)>()
-  for depth in reverse 0..path.size {
-    for number in reverse order {
-      rule = rules[number]
-      if not rule.properties.has(property) { continue }
-      for depths in placements(rule.steps, path, depth) {
-        for at, step in rule.steps {
-          for test in step.tests.filter(is_state) { states.add((depths[at], test.1)) }
+    if step.tests.is_empty() { text.add("*") }
+    for sigil in ["", "#", ".", ":"] {
+      for test in step.tests {
+        if test.0.trim_suffix("!") == sigil { text.add(test.0 + test.1) }
+      }
+    }
+  }
+
+  text
+}
+
+// One selector of a block that sets a property, tried on the widget at some depth.
+data Attempt { depth: Int, number: Int, steps: List<Step>, setting: Setting }
+
+// Lists the attempts from the strongest down, on the widget and then perhaps on each ancestor.
+fn attempts(draft: Draft, path: [Widget], property: Property) -> List<Attempt> {
+  var found = List<Attempt>(), number = 0
+  for block in draft.blocks {
+    for steps in block.selectors {
+      if block.settings.first_where(each => each.name == property.initial.name) is some(setting) {
+        for depth in 0..path.size {
+          if property.is_inherited or depth == path.size - 1 {
+            found.push(Attempt { depth, number, steps, setting })
+          }
         }
       }
 
-      if is_match(rule, path, depth) {
-        return Answer { source: (number, depth), states: states.keys().sorted() }
-      }
-    }
-
-    if property == 2 { break }
-  }
-
-  Answer { source: none, states: states.keys().sorted() }
-}
-
-fn one_of(edit rng: Rng, names: [Text]) -> Text { names[rng.below(names.size)] }
-
-fn some_of(edit rng: Rng, names: [Text]) -> List<Text> { names.filter(_ => rng.below(2) == 0) }
-
-fn random_step(edit rng: Rng) -> Step {
-  var tests = List<(Text, Text)>()
-  if rng.below(2) == 0 { tests.push(("", one_of(edit rng, type_names))) }
-  if rng.below(8) == 0 { tests.push(("#", one_of(edit rng, id_names))) }
-  for _ in 0..2 {
-    if rng.below(6) == 0 { tests.push((".", one_of(edit rng, class_names))) }
-    if rng.below(4) == 0 {
-      tests.push((one_of(edit rng, [":", ":!"]), one_of(edit rng, state_names)))
+      number += 1
     }
   }
 
-  Step { is_child: rng.below(2) == 0, tests }
+  found.sorted_by(each => (-each.depth, -weight(each.steps), -each.number))
 }
 
-pub fn random_rules(edit rng: Rng) -> List<ModelRule> {
-  List.filled_by(rng.below(12), _ => ModelRule {
-    steps: List.filled_by(1 + rng.below(4), _ => random_step(edit rng)),
-    properties: [0, 1, 2].filter(_ => rng.below(2) == 0),
-  })
+fn Attempt.states(self, path: [Widget]) -> List<(Int, Text)> {
+  var states = List<(Int, Text)>()
+  for depths in placements(@steps, path, @depth) {
+    for at, step in @steps {
+      for test in step.tests.filter(is_state) { states.push((depths[at], test.1)) }
+    }
+  }
+
+  states
 }
 
-pub fn random_path(edit rng: Rng, max_size: Int) -> List<Widget> {
-  List.filled_by(1 + rng.below(max_size), _ => Widget {
-    type_name: one_of(edit rng, type_names),
-    id: if rng.below(2) == 0 { one_of(edit rng, id_names) } else { none },
-    classes: some_of(edit rng, class_names),
-    states: some_of(edit rng, state_names),
-  })
+pub fn theme_of(path: [Widget]) -> Text {
+  var theme = "base"
+  for widget in path {
+    if widget.theme is some(name) { theme = name }
+  }
+
+  theme
+}
+
+// Returns what a token is in a theme, and the name of the theme that says so.
+fn definition(draft: Draft, theme: Str, token: Str) -> (Setting, Text)? {
+  if theme == "base" {
+    return (try draft.tokens.first_where(each => each.name == token), "base")
+  }
+
+  block = try draft.themes.first_where(each => each.name == theme)
+  if block.settings.first_where(each => each.name == token) is some(own) { return (own, theme) }
+  definition(draft, block.parent else "base", token)
+}
+
+// Each step is a token's name, a theme and a line.
+pub data Trail { steps: List<(Text, Text, Int)>, value: Text }
+
+// Follows a term to its value. It returns none if a token is unknown or comes round again.
+pub fn follow(draft: Draft, theme: Str, term: Str) -> Trail? {
+  var trail = Trail { steps: [], value: term }
+  while trail.value.starts_with("$") {
+    (setting, owner) = try definition(draft, theme, trail.value[1..])
+    if trail.steps.any(step => step.0 == setting.name) { return none }
+    trail.steps.push((setting.name, owner, setting.line))
+    trail.value = setting.term
+  }
+
+  trail
+}
+
+// `rule` has the winner's selector, the depth where it matched and its number.
+pub data Answer {
+  name: Text,
+  rule: (Text, Int, Int)?,
+  line: Int,
+  trail: Trail,
+  states: List<(Int, Text)>,
+}
+
+pub fn answer(draft: Draft, path: [Widget], property: Property) -> Answer {
+  var states = Set<(Int, Text)>(), setting = property.initial, rule: (Text, Int, Int)? = none
+  for attempt in attempts(draft, path, property) {
+    states.extend(attempt.states(path))
+    if is_match(attempt.steps, path, attempt.depth) {
+      setting = attempt.setting
+      rule = (printed(attempt.steps), attempt.depth, attempt.number)
+      break
+    }
+  }
+
+  trail = follow(draft, theme_of(path), setting.term) else panic("the draft has no mistakes")
+  Answer { name: setting.name, rule, line: setting.line, trail, states: states.keys().sorted() }
 }

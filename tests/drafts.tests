@@ -1,0 +1,169 @@
+// Random sheets and paths. They have few names, so that rules and themes often compete.
+
+import random { Rng }
+import /core/widget { Widget }
+
+pub const state_names: List<Text> = ["hover", "focus"]
+const type_names: List<Text> = ["A", "B"]
+const class_names: List<Text> = ["x", "y", "A"]  // A class may be spelled like a type or an id.
+const id_names: List<Text> = ["x", "z"]
+
+// A name that starts with c is for a color, and any other is for a size.
+pub const token_names: List<Text> = ["s0", "s1", "s2", "c0", "c1"]
+pub const property_names: List<Text> = ["size", "s0", "color"]
+
+// Each test is a sigil and a name, as in (".", "x"). A type has no sigil.
+pub data Step { is_child: Bool, tests: List<(Text, Text)> }
+
+// A term is spelled as a value is printed, or else as in `$s0`. Lines are filled in by `write`.
+pub data Setting { name: Text, term: Text, line: Int = 0 }
+pub data Theme { name: Text, parent: Text?, settings: List<Setting>, line: Int = 0 }
+pub data Property { initial: Setting, is_inherited: Bool }
+pub data Block { selectors: List<List<Step>>, settings: List<Setting> }
+
+// A sheet, before it's written out as text.
+pub data Draft {
+  tokens: List<Setting>,
+  themes: List<Theme>,
+  properties: List<Property>,
+  blocks: List<Block>,
+}
+
+type ItemKind = token | theme | property | block
+
+// Writes the items with their four kinds mixed together, and each setting on a line of its own.
+pub fn Draft.write(edit self, edit rng: Rng) -> Text {
+  var kinds = @tokens.map(_ => ItemKind.token)
+    + @themes.map(_ => ItemKind.theme)
+    + @properties.map(_ => ItemKind.property)
+    + @blocks.map(_ => ItemKind.block)
+  rng.shuffle(edit kinds)
+
+  var lines = List<Text>()
+  for at, kind in kinds {
+    number = kinds[..at].count(earlier => earlier == kind)
+    match kind {
+      :token => write_setting(edit lines, "@token", edit @tokens[number])
+      :property => {
+        keyword = if @properties[number].is_inherited { "@inherited" } else { "@property" }
+        write_setting(edit lines, keyword, edit @properties[number].initial)
+      }
+      :theme => {
+        edit theme = @themes[number]
+        theme.line = lines.size + 1
+        parent = theme.parent.map(name => " extends {name}") else ""
+        write_block(edit lines, "@theme {theme.name}{parent}", edit theme.settings)
+      }
+      :block => {
+        heading = @blocks[number].selectors.map(steps => spelled(steps)).join(", ")
+        write_block(edit lines, heading, edit @blocks[number].settings)
+      }
+    }
+  }
+
+  lines.join("\n")
+}
+
+fn write_setting(edit lines: List<Text>, keyword: Str, edit setting: Setting) {
+  lines.push("{keyword} {setting.name}: {setting.term};")
+  setting.line = lines.size
+}
+
+fn write_block(edit lines: List<Text>, heading: Str, edit settings: List<Setting>) {
+  lines.push("{heading} \{")
+  for edit setting in settings { write_setting(edit lines, "", edit setting) }
+  lines.push("}")
+}
+
+fn spelled(steps: [Step]) -> Text {
+  var text = ""
+  for index, step in steps {
+    if index > 0 and step.is_child { text.add("> ") }
+    if not step.tests.any(test => test.0 == "") { text.add("*") }
+    text.add(step.tests.map(test => test.0 + test.1).join("") + " ")
+  }
+
+  text
+}
+
+pub fn one_of(edit rng: Rng, names: [Text]) -> Text { names[rng.below(names.size)] }
+
+fn some_of(edit rng: Rng, names: [Text]) -> List<Text> {
+  rng.sample(names, rng.below(names.size + 1))
+}
+
+fn random_step(edit rng: Rng) -> Step {
+  var tests = List<(Text, Text)>()
+  if rng.below(2) == 0 { tests.push(("", one_of(edit rng, type_names))) }
+  if rng.below(8) == 0 { tests.push(("#", one_of(edit rng, id_names))) }
+  for _ in 0..2 {
+    if rng.below(6) == 0 { tests.push((".", one_of(edit rng, class_names))) }
+    if rng.below(4) == 0 {
+      tests.push((one_of(edit rng, [":", ":!"]), one_of(edit rng, state_names)))
+    }
+  }
+
+  Step { is_child: rng.below(2) == 0, tests }
+}
+
+// Gives a name a value of its kind, or else one of the tokens that are of its kind.
+pub fn random_setting(edit rng: Rng, name: Str, tokens: [Text]) -> Setting {
+  is_color = name.starts_with("c")
+  fitting = tokens.filter(token => token.starts_with("c") == is_color)
+  if rng.below(3) > 0 and rng.choice(fitting) is some(token) {
+    return Setting { name, term: "${token}" }
+  }
+
+  number = rng.below(100_000)
+  Setting { name, term: if is_color { "#{number.zero_pad(6)}" } else { "{number}px" } }
+}
+
+// A token only refers to those that sort after it, so there's no cycle.
+fn random_definitions(edit rng: Rng, names: [Text]) -> List<Setting> {
+  names.map(name => random_setting(edit rng, name, token_names.filter(token => token > name)))
+}
+
+fn random_theme(edit rng: Rng, number: Int) -> Theme {
+  parents = List<Text>.filled_by(number + 1, at => if at == 0 { "base" } else { "m{at - 1}" })
+  Theme {
+    name: "m{number}",
+    parent: if rng.below(4) > 0 { one_of(edit rng, parents) } else { none },
+    settings: random_definitions(edit rng, some_of(edit rng, token_names)),
+  }
+}
+
+fn random_block(edit rng: Rng) -> Block {
+  selector_count = if rng.below(4) == 0 { rng.between(2, 8) } else { 1 }
+  Block {
+    selectors: List.filled_by(selector_count, _ => {
+      List.filled_by(1 + rng.below(4), _ => random_step(edit rng))
+    }),
+    settings: some_of(edit rng, property_names)
+      .map(name => { random_setting(edit rng, name, token_names) }),
+  }
+}
+
+// Returns a sheet that has no mistakes.
+pub fn random_draft(edit rng: Rng) -> Draft {
+  Draft {
+    tokens: random_definitions(edit rng, rng.sample(token_names, token_names.size)),
+    themes: List.filled_by(rng.below(6), number => random_theme(edit rng, number)),
+    properties: rng.sample(property_names, property_names.size).map(name => Property {
+      initial: random_setting(edit rng, name, token_names),
+      is_inherited: rng.below(3) > 0,
+    }),
+    blocks: List.filled_by(rng.below(12), _ => random_block(edit rng)),
+  }
+}
+
+// Returns a path on which any widget may name one of the draft's themes.
+pub fn Draft.random_path(self, edit rng: Rng, max_size: Int) -> List<Widget> {
+  themes = @themes.map(theme => theme.name) + ["base"]
+  List.filled_by(1 + rng.below(max_size), _ => Widget {
+    type_name: one_of(edit rng, type_names),
+    id: if rng.below(2) == 0 { one_of(edit rng, id_names) } else { none },
+    classes: some_of(edit rng, class_names),
+    states: some_of(edit rng, state_names),
+    theme: if rng.below(3) == 0 { one_of(edit rng, themes) } else { none },
+  })
+}
