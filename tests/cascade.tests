@@ -39,6 +39,17 @@ test "themes, values, origins and relevant states agree with the plain model" (s
   }
 }
 
+test "each line of an explanation agrees with the plain model" (seed: u64) {
+  var rng = random.new(seed), draft = random_draft(edit rng)
+  sheet = Sheet.compile(draft.write(edit rng))
+  for _ in 0..5 {
+    path = draft.random_path(edit rng, 5)
+    for property in draft.properties {
+      expect sheet.explain(path, property.initial.name) == model.explanation(draft, path, property)
+    }
+  }
+}
+
 test "no change to states that weren't reported makes any difference" (seed: u64) {
   var rng = random.new(seed), draft = random_draft(edit rng)
   sheet = Sheet.compile(draft.write(edit rng))

@@ -158,3 +158,56 @@ pub fn answer(draft: Draft, path: [Widget], property: Property) -> Answer {
   trail = follow(draft, theme_of(path), setting.term) else panic("the draft has no mistakes")
   Answer { name: setting.name, rule, line: setting.line, trail, states: states.keys().sorted() }
 }
+
+// Says what became of each attempt but the winner, leaving out those that could never win.
+fn rival_lines(draft: Draft, path: [Widget], property: Property) -> List<Text> {
+  var lines = List<Text>(), winner: Attempt? = none
+  for attempt in attempts(draft, path, property) {
+    rival = "`{printed(attempt.steps)}` on line {attempt.setting.line}"
+    widget = label(path, attempt.depth)
+    if not is_match(attempt.steps, path, attempt.depth) {
+      if winner is none and not placements(attempt.steps, path, attempt.depth).is_empty() {
+        lines.push("{rival} would win if states made it match {widget}")
+      }
+    } else if winner is some(best) {
+      reason = if attempt.depth != best.depth {
+        "is farther away"
+      } else if weight(attempt.steps) == weight(best.steps) {
+        "comes earlier"
+      } else {
+        "is less specific"
+      }
+
+      lines.push("{rival} matches {widget}, but {reason}")
+    } else {
+      winner = attempt
+    }
+  }
+
+  lines
+}
+
+fn label(path: [Widget], depth: Int) -> Text { "{path[depth].type_name}[{depth}]" }
+
+pub fn explanation(draft: Draft, path: [Widget], property: Property) -> Text {
+  found = answer(draft, path, property)
+  var lines: List<Text> = ["{found.name} is {found.trail.value} in theme {theme_of(path)}"]
+  if found.rule is some((selector, depth, _)) {
+    is_own = depth == path.size - 1
+    start = if is_own { "" } else { "inherited from {label(path, depth)}, where it's " }
+    lines.push("{start}set by `{selector}` on line {found.line}")
+  } else {
+    lines.push("no rule applies, so it has its initial value from line {found.line}")
+  }
+
+  for (token, theme, line) in found.trail.steps {
+    lines.push("through ${token}, from theme {theme} on line {line}")
+  }
+
+  lines.append(rival_lines(draft, path, property))
+  states = found.states.map(((depth, state)) => "{state} of {label(path, depth)}")
+  lines.push(
+    if states.is_empty() { "depends on no state" } else { "depends on " + states.join(", ") }
+  )
+  lines.join("\n  ") + "\n"
+}
