@@ -19,7 +19,7 @@ SPEC.md is a short brief, so these were decided here.
 - Types, ids, classes and states aren't declared. A widget may have ones that the sheet never mentions, and a misspelled one in a selector just doesn't match.
 - Only the theme that's in effect has to exist. An unknown theme on an ancestor is no error if a nearer widget names another.
 - Tokens and properties may be used before they're declared. A theme can only change tokens, and can't add any.
-- A sheet's first mistake is reported, looking at syntax first, then tokens and themes, then properties and rules.
+- A sheet's first mistake is reported, looking at syntax first, then tokens, each theme, properties and each rule. Within one of those, a name that's given twice is found first, and a cycle last.
 - A comment inside a selector counts as a space.
 - A size with more than three decimals is refused, even if they're zeros, and never rounded. So is one with an exponent, such as `1e3px`.
 - A size may have a sign, and needs digits on only one side of its point, as in `-.5px` or `+1.px`.

@@ -109,7 +109,7 @@ pub fn theme_of(path: [Widget]) -> Text {
 }
 
 // Returns what a token is in a theme, and the name of the theme that says so.
-fn definition(draft: Draft, theme: Str, token: Str) -> (Setting, Text)? {
+pub fn definition(draft: Draft, theme: Str, token: Str) -> (Setting, Text)? {
   if theme == "base" {
     return (try draft.tokens.first_where(each => each.name == token), "base")
   }

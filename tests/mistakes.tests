@@ -1,0 +1,169 @@
+// Puts mistakes in random sheets, and works out from README.md which ones have to be refused.
+
+import random { Rng }
+import /compiler/errors { CompileError, Problem }
+import /style_resolver { Sheet }
+import ./drafts {
+  Draft, Setting, one_of, property_names, random_draft, random_setting, token_names,
+}
+import ./comparison { expect_model_style }
+import ./model { follow }
+
+data Mistake { problem: Problem, line: Int }
+
+fn is_color(draft: Draft, term: Str) -> Bool? {
+  (try follow(draft, "base", term)).value.starts_with("#")
+}
+
+// Finds the names that are given twice, and the references to tokens that don't exist.
+fn name_mistakes(draft: Draft, settings: [Setting]) -> List<Mistake> {
+  var found = List<Mistake>()
+  for at, setting in settings {
+    if settings[..at].any(earlier => earlier.name == setting.name) {
+      found.push(Mistake { problem: :duplicate_name, line: setting.line })
+    }
+
+    if setting.term.starts_with("$")
+        and not draft.tokens.any(each => setting.term == "${each.name}") {
+      found.push(Mistake { problem: :unknown_name, line: setting.line })
+    }
+  }
+
+  found
+}
+
+// Finds the mistakes in a block whose settings replace those that are declared.
+fn block_mistakes(draft: Draft, settings: [Setting], declared: [Setting]) -> List<Mistake> {
+  var found = name_mistakes(draft, settings)
+  for setting in settings {
+    if declared.first_where(each => each.name == setting.name) is some(original) {
+      if is_color(draft, setting.term) is some(kind)
+          and is_color(draft, original.term) == not kind {
+        found.push(Mistake { problem: :wrong_kind, line: setting.line })
+      }
+    } else {
+      found.push(Mistake { problem: :unknown_name, line: setting.line })
+    }
+  }
+
+  found
+}
+
+// Finds the settings whose references lead back to themselves.
+fn cycles(draft: Draft, theme: Str, settings: [Setting]) -> List<Mistake> {
+  var found = List<Mistake>()
+  for setting in settings {
+    var term = setting.term
+    for _ in draft.tokens {
+      if term == "${setting.name}" {
+        found.push(Mistake { problem: :token_cycle, line: setting.line })
+      }
+
+      name = term.strip_prefix("$") else break
+      term = (model.definition(draft, theme, name) else break).0.term
+    }
+  }
+
+  found
+}
+
+// Returns the mistakes in the first part that has any, in the order that NOTES.md gives.
+fn first_mistakes(draft: Draft) -> List<Mistake> {
+  in_tokens = name_mistakes(draft, draft.tokens) + cycles(draft, "base", draft.tokens)
+  if not in_tokens.is_empty() { return in_tokens }
+
+  var names: List<Text> = ["base"]
+  for theme in draft.themes {
+    if names.has(theme.name) {
+      return [Mistake { problem: :duplicate_name, line: theme.line }]
+    }
+
+    if not names.has(theme.parent else "base") {
+      return [Mistake { problem: :unknown_name, line: theme.line }]
+    }
+
+    in_theme = block_mistakes(draft, theme.settings, draft.tokens)
+      + cycles(draft, theme.name, theme.settings)
+    if not in_theme.is_empty() { return in_theme }
+    names.push(theme.name)
+  }
+
+  properties = draft.properties.map(property => property.initial)
+  in_properties = name_mistakes(draft, properties)
+  if not in_properties.is_empty() { return in_properties }
+
+  draft.blocks
+      .map(block => block_mistakes(draft, block.settings, properties))
+      .first_where(found => not found.is_empty())
+    else []
+}
+
+// Within a part, mistakes are looked for in this order.
+table turn(problem: Problem) -> Int {
+  :duplicate_name => 0
+  :token_cycle    => 2
+  else            => 1
+}
+
+// Changes a setting in a way that may be a mistake. `names` are the ones that it could have had.
+fn disturb_setting(edit rng: Rng, edit setting: Setting, names: [Text]) {
+  match rng.below(4) {
+    0 => setting.name = one_of(edit rng, names + ["missing"])
+    1 => setting.term = one_of(edit rng, ["1px", "#111111", "$missing"])
+    2 => setting.term = "${one_of(edit rng, token_names)}"
+    else => setting = random_setting(edit rng, setting.name, token_names)
+  }
+}
+
+fn disturb_one_of(edit rng: Rng, edit settings: List<Setting>, names: [Text]) {
+  if settings.is_empty() { return }
+  at = rng.below(settings.size)
+  disturb_setting(edit rng, edit settings[at], names)
+}
+
+fn disturb(edit rng: Rng, edit draft: Draft) {
+  part = rng.below(8)
+  if part < 3 and not draft.blocks.is_empty() {
+    at = rng.below(draft.blocks.size)
+    disturb_one_of(edit rng, edit draft.blocks[at].settings, property_names)
+  } else if part < 6 and not draft.themes.is_empty() {
+    at = rng.below(draft.themes.size)
+    name = one_of(edit rng, ["base", "m0", "m1", "m2", "m3"])
+    match rng.below(6) {
+      0 => draft.themes[at].name = name
+      1 => draft.themes[at].parent = name
+      else => disturb_one_of(edit rng, edit draft.themes[at].settings, token_names)
+    }
+  } else if part == 6 {
+    at = rng.below(draft.properties.size)
+    disturb_setting(edit rng, edit draft.properties[at].initial, property_names)
+  } else {
+    disturb_one_of(edit rng, edit draft.tokens, token_names)
+  }
+}
+
+test "a sheet is refused just when it has a mistake, and at that mistake's line" (seed: u64) {
+  var rng = random.new(seed)
+  for _ in 0..10 {
+    var draft = random_draft(edit rng)
+    for _ in 0..=rng.below(3) { disturb(edit rng, edit draft) }
+    source = draft.write(edit rng)
+    mistakes = first_mistakes(draft)
+    sheet = Sheet.compile(source) catch e {
+      expect mistakes.has(Mistake { problem: e.problem, line: e.line })
+      expect mistakes.all(other => turn(e.problem) <= turn(other.problem))
+      continue
+    }
+
+    expect mistakes == []
+    expect_model_style(draft, sheet, draft.random_path(edit rng, 4))
+  }
+}
+
+test "a mistake in the syntax is reported before any other" {
+  expect Sheet.compile("@token a: $a;\nA \{ b: 0 }\nA \{") fails CompileError {
+    problem: :syntax,
+    line: 3,
+    ..,
+  }
+}
