@@ -1,0 +1,136 @@
+// Writes random syntax with spaces and comments wherever they're allowed, and reads it back.
+
+import random { Rng }
+import /core/selector { Part, Selector, StateTest }
+import /core/value { Value }
+import /syntax/sheets { PropertyLine, RuleBlock, Setting, SheetSyntax, ThemeBlock, read_sheet }
+import ./drafts { one_of }
+
+const gaps: List<Text> = [" ", "\t", "\r\n", "/**/", "/* a: b; } é\n*/", "// \{ /*\n"]
+const names: List<Text> = ["a", "B", "a-b", "_", "9", "extends", "token"]
+
+// Each `write_` method makes up an item, adds its text, and returns what that should be read as.
+type Writer { rng: Rng, text: Text = "" }
+
+fn Writer.is_lucky(edit self) -> Bool { @rng.below(2) == 0 }
+
+// Most lists are short, and a few are long.
+fn Writer.count(edit self) -> Int {
+  if @rng.below(20) == 0 { @rng.below(40) } else { @rng.below(3) }
+}
+
+fn Writer.add_gap(edit self) { @text.add(one_of(edit @rng, gaps)) }
+
+fn Writer.add_mark(edit self, mark: Str) {
+  if @is_lucky() { @add_gap() }
+  @text.add(mark)
+  if @is_lucky() { @add_gap() }
+}
+
+fn Writer.write_name(edit self, sigil: Str = "") -> Text {
+  name = one_of(edit @rng, names)
+  @text.add(sigil + name)
+  name
+}
+
+fn Writer.write_setting(edit self, values: [Value]) -> Setting {
+  offset = @text.size
+  name = @write_name()
+  @add_mark(":")
+  if @is_lucky() and @rng.choice(values) is some(value) {
+    @text.add("{value}")
+    return Setting { name, term: :literal(value), offset }
+  }
+
+  Setting { name, term: :token(@write_name("$")), offset }
+}
+
+fn Writer.write_block(edit self, values: [Value]) -> List<Setting> {
+  @add_mark("\{")
+  count = @count()
+  settings = List.filled_by(count, at => {
+    setting = @write_setting(values)
+    if at < count - 1 or @is_lucky() { @add_mark(";") }
+    setting
+  })
+
+  @add_mark("}")
+  settings
+}
+
+fn Writer.write_part(edit self, is_first: Bool) -> Part {
+  var part = Part { link: if is_first or @is_lucky() { :descendant } else { :child } }
+  if part.link == :child { @add_mark(">") } else if not is_first { @add_gap() }
+
+  test_count = @count()
+  if @is_lucky() {
+    part.type_name = @write_name()
+  } else if test_count == 0 or @is_lucky() {
+    @text.add("*")
+  }
+
+  for _ in 0..test_count {
+    match @rng.below(4) {
+      0 if part.id is none => part.id = @write_name("#")
+      1 => part.states.push(StateTest { state: @write_name(":"), is_on: true })
+      2 => part.states.push(StateTest { state: @write_name(":!"), is_on: false })
+      else => part.classes.push(@write_name("."))
+    }
+  }
+
+  part
+}
+
+fn Writer.write_rule(edit self, values: [Value]) -> RuleBlock {
+  selectors = List.filled_by(1 + @count(), number => {
+    if number > 0 { @add_mark(",") }
+    Selector { parts: List.filled_by(1 + @count(), at => @write_part(at == 0)) }
+  })
+
+  RuleBlock { selectors, settings: @write_block(values) }
+}
+
+fn Writer.write_theme(edit self, values: [Value]) -> ThemeBlock {
+  offset = @text.size
+  name = @write_name()
+  var parent: Text? = none
+  if @is_lucky() {
+    @add_gap()
+    @text.add("extends")
+    @add_gap()
+    parent = @write_name()
+  }
+
+  ThemeBlock { name, parent, settings: @write_block(values), offset }
+}
+
+test "a sheet reads back as it was written" (seed: u64, values: List<Value>) {
+  var writer = Writer { rng: random.new(seed) }, sheet = SheetSyntax {}
+  for _ in 0..4 + writer.count() {
+    if writer.is_lucky() {
+      sheet.rules.push(writer.write_rule(values))
+      continue
+    }
+
+    keyword = one_of(edit writer.rng, ["@token", "@theme", "@property", "@inherited"])
+    writer.text.add(keyword)
+    writer.add_gap()
+    if keyword == "@theme" {
+      sheet.themes.push(writer.write_theme(values))
+      continue
+    }
+
+    setting = writer.write_setting(values)
+    writer.add_mark(";")
+    if keyword == "@token" {
+      sheet.tokens.push(setting)
+    } else {
+      sheet.properties.push(PropertyLine {
+        initial: setting,
+        is_inherited: keyword == "@inherited",
+      })
+    }
+  }
+
+  expect read_sheet(writer.text) == sheet
+}
