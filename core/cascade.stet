@@ -111,6 +111,10 @@ pub fn Cascade.relevant_states(
 ) -> List<Set<WidgetState>> {
   from self
   proved require @has_all_candidates(path, candidates) and winners.size == @properties.size
+  proved require every winner in winners {
+    if winner is some(best) { is_genuine(self, path, best) }
+  }
+
   claim result.size == @properties.size
   claim every property in 0..result.size {
     every state: WidgetState {

@@ -2,7 +2,7 @@
 
 import ./cascade { Candidate, Cascade }
 import ./matching { is_match, is_tested }
-import ./selector { Specificity }
+import ./selector { Selector, Specificity }
 import ./widget { Widget, WidgetState }
 
 // Says that a rule would give the path's last widget a property, if it matched at this depth.
@@ -25,23 +25,41 @@ pub spec fn applies(
     and is_match(cascade.rules.all[rule].selector, path, depth)
 }
 
-pub spec fn is_more_specific(a: Specificity, b: Specificity) -> Bool {
-  if a.ids != b.ids { return a.ids > b.ids }
-  if a.classes_and_states != b.classes_and_states {
-    return a.classes_and_states > b.classes_and_states
+pub spec fn id_count(selector: Selector) -> Int {
+  selector.parts.sum(part => if part.id is none { 0 } else { 1 })
+}
+
+pub spec fn class_and_state_count(selector: Selector) -> Int {
+  selector.parts.sum(part => part.classes.size) + selector.parts.sum(part => part.states.size)
+}
+
+pub spec fn type_count(selector: Selector) -> Int {
+  selector.parts.sum(part => if part.type_name is none { 0 } else { 1 })
+}
+
+pub spec fn is_specificity_of(selector: Selector, specificity: Specificity) -> Bool {
+  specificity.ids == id_count(selector)
+    and specificity.classes_and_states == class_and_state_count(selector)
+    and specificity.types == type_count(selector)
+}
+
+pub spec fn is_more_specific(a: Selector, b: Selector) -> Bool {
+  if id_count(a) != id_count(b) { return id_count(a) > id_count(b) }
+  if class_and_state_count(a) != class_and_state_count(b) {
+    return class_and_state_count(a) > class_and_state_count(b)
   }
 
-  a.types > b.types
+  type_count(a) > type_count(b)
 }
 
 // Says that a rule, tried at some depth, ranks below the winner.
 pub spec fn loses_to(cascade: Cascade, depth: Int, rule: Int, winner: Candidate?) -> Bool {
   best = winner else return false
   if depth != best.depth { return depth < best.depth }
-  if not 0 <= rule < cascade.rules.all.size { return false }
-  specificity = cascade.rules.all[rule].specificity
-  if specificity != best.specificity { return is_more_specific(best.specificity, specificity) }
-  rule < best.rule
+  loser = cascade.rules.all.get(rule) else return false
+  leader = cascade.rules.all.get(best.rule) else return false
+  is_more_specific(leader.selector, loser.selector)
+    or (not is_more_specific(loser.selector, leader.selector) and rule < best.rule)
 }
 
 // Says that a candidate is for a real widget and rule, and has that rule's specificity.

@@ -1,5 +1,6 @@
 // A sheet's rules, with an index that finds the few that could match a widget.
 
+import ./precedence { is_specificity_of }
 import ./selector { Selector, Specificity }
 import ./theme { Expression }
 import ./widget { Widget }
@@ -21,6 +22,7 @@ pub type Rules { pub readonly all: List<Rule> = [], by_name: Map<Text, List<Size
   claim every number in 0..@all.size {
     is_filed(@by_name, filing_name(@all[number].selector), number)
   }
+  claim every rule in @all { is_specificity_of(rule.selector, rule.specificity) }
   claim every _, filed in @by_name {
     every number in filed { number < @all.size }
   }
@@ -32,6 +34,8 @@ spec fn is_filed(by_name: Map<Text, List<Size>>, name: Str, number: Int) -> Bool
 pub fn Rules.new() -> Rules { Rules {} }
 
 pub fn Rules.add(edit self, take rule: Rule) {
+  proved require is_specificity_of(rule.selector, rule.specificity)
+
   @by_name.get_or_insert(filing_name(rule.selector), []).push(@all.size)
   @all.push(rule)
 }

@@ -1,6 +1,7 @@
 // Selectors, such as `Dialog > Button.primary:hover`, and the widgets that they match.
 
 import ./matching { can_place, has_names, has_states, is_match, is_tested, is_used, joins }
+import ./precedence { is_specificity_of }
 import ./widget { Widget, WidgetState }
 
 // Where a part's widget has to be, in relation to that of the part before it.
@@ -27,6 +28,8 @@ pub data Specificity { ids: Int, classes_and_states: Int, types: Int }
 pub Specificity is Ordered
 
 pub fn Selector.specificity(self) -> Specificity {
+  claim is_specificity_of(self, result)
+
   Specificity {
     ids: @parts.count(part => part.id is not none),
     classes_and_states: @parts.sum(part => part.classes.size + part.states.size),
