@@ -12,11 +12,12 @@ import ./core/rules { Declaration }
 import ./core/stability { agree_on, differ_only_in_states, same_winner }
 import ./core/theme { Expression }
 import ./core/value { Value }
-import ./core/widget { Widget, WidgetState }
+import ./core/widget { Widget, WidgetState, is_theme_of }
 import ./syntax/sheets { read_sheet }
 
 // A compiled style sheet. It never changes, so several threads can resolve with it at once.
 pub type Sheet { tokens: Tokens, cascade: Cascade }
+  claim @tokens.theme_names.first() == "base"
 
 // A widget's appearance. Its names are borrowed from the Sheet.
 pub data Style {
@@ -69,6 +70,9 @@ export fn Sheet.resolve(self, path: [Widget]) -> Style fails ResolveError {
   claim succeeds == @can_resolve(path)
   claim if succeeds { result.properties.size == @cascade.properties.size }
   claim if succeeds { result.theme == @tokens.theme_names[@theme_for(path)] }
+
+  // **The nearest theme on the path applies.**
+  claim if succeeds { is_theme_of(path, result.theme) }
 
   // **The most specific matching rule wins.**
   claim if succeeds {
@@ -134,7 +138,7 @@ fn union_of(sets: [Set<WidgetState>]) -> Set<WidgetState> {
 }
 
 spec fn Sheet.can_resolve(self, path: [Widget]) -> Bool {
-  if nearest_theme(path) is some(name) { @tokens.theme_numbers.has(name) } else { path.size > 0 }
+  path.size > 0 and any name in @tokens.theme_names { is_theme_of(path, name) }
 }
 
 // Says that the origin names the rule that has to win, and that each state that could unseat that
@@ -192,6 +196,11 @@ fn Sheet.token_steps(self, start: Expression, theme: Size) -> List<TokenStep> {
 
 // Returns the number of the widget's theme, which is the base theme if the path names none.
 fn Sheet.theme_for(self, path: [Widget]) -> Size fails ResolveError {
+  claim succeeds == any name in @tokens.theme_names { is_theme_of(path, name) }
+  claim if succeeds {
+    result < @tokens.themes.size and is_theme_of(path, @tokens.theme_names[result])
+  }
+
   name = nearest_theme(path) else return 0
   @tokens.theme_numbers.get(name) else fail :unknown_theme(name)
 }

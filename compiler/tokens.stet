@@ -10,15 +10,25 @@ import ./errors { error_at }
 const base_theme = "base"
 
 // A token's or a theme's number is its index in the lists.
-pub data Tokens {
-  names: List<Text>,
+pub type Tokens {
+  pub readonly names: List<Text>,
   numbers: Map<Text, Size>,
-  themes: List<Theme> = [],
-  theme_names: List<Text> = [],
-  theme_numbers: Map<Text, Size> = Map(),
+  pub readonly themes: List<Theme> = [],
+  pub readonly theme_names: List<Text> = [],
+  pub readonly theme_numbers: Map<Text, Size> = Map(),
+}
+  claim is_numbering(@numbers, @names) and is_numbering(@theme_numbers, @theme_names)
+  claim @themes.size == @theme_names.size
+
+// Says that the map gives each name its index, and has no other keys. So no name comes twice.
+pub spec fn is_numbering(numbers: Map<Text, Size>, names: [Text]) -> Bool {
+  every number, name in names { numbers.get(name) == number }
+    and every name, number in numbers { number < names.size and names[number] == name }
 }
 
 pub fn compile_tokens(declared: [Setting], blocks: [ThemeBlock], lines: LineIndex) -> Tokens {
+  claim if succeeds { result.theme_names.first() == "base" }
+
   var tokens = Tokens {
     names: declared.map(setting => setting.name),
     numbers: number_names(declared, lines),
@@ -26,14 +36,24 @@ pub fn compile_tokens(declared: [Setting], blocks: [ThemeBlock], lines: LineInde
 
   base = declared.map(setting => tokens.definition(setting, lines))
   tokens.add_theme(base_theme, base, declared, lines)
-  for block in blocks { tokens.compile_theme(block, lines) }
+  for block in blocks {
+    invariant tokens.theme_names.first() == "base"
+
+    tokens.compile_theme(block, lines)
+  }
+
   tokens
 }
 
 // Numbers the settings' names in order, and refuses a name that comes twice.
 pub fn number_names(settings: [Setting], lines: LineIndex) -> Map<Text, Size> {
+  claim if succeeds { is_numbering(result, settings.map(setting => setting.name)) }
+
   var numbers = Map<Text, Size>()
   for number, setting in settings {
+    invariant every at in 0..number { numbers.get(settings[at].name) == at }
+    invariant every name, at in numbers { at < number and settings[at].name == name }
+
     if numbers.has(setting.name) {
       fail error_at(lines, setting.offset, :duplicate_name, "{setting.name} is given twice")
     }
@@ -110,6 +130,8 @@ fn Tokens.add_theme(
   settings: [Setting],
   lines: LineIndex,
 ) {
+  proved require not @theme_numbers.has(name)
+
   theme = Theme.new(definitions) catch cycle {
     names = cycle.tokens.map(token => @names[token])
     members = Set.of(names)

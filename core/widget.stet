@@ -11,6 +11,14 @@ pub data Widget {
   theme: Text? = none,
 }
 
+// Says that this is the last theme that the path names, or that it names none and this is the base.
+pub spec fn is_theme_of(path: [Widget], name: Str) -> Bool {
+  (name == "base" and every widget in path { widget.theme is none }) or any depth in 0..path.size {
+    path[depth].theme == name
+      and every nearer in depth + 1..path.size { path[nearer].theme is none }
+  }
+}
+
 // A state of the widget at some depth, whether it's on or off.
 pub data WidgetState { depth: Size, state: Str }
 
