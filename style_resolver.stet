@@ -59,7 +59,7 @@ pub type ResolveError = empty_path | unknown_theme(Text) | unknown_property(Text
 export fn Sheet.compile(source: Str) -> Sheet fails CompileError {
   lines = LineIndex.new(source)
   syntax = read_sheet(source) catch e { fail error_at(lines, e.offset, :syntax, e.message) }
-  tokens = compile_tokens(syntax.tokens, syntax.themes, lines)
+  tokens = compile_tokens(syntax, lines)
   cascade = compile_styles(syntax, tokens, lines)
   Sheet { tokens, cascade }
 }

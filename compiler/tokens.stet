@@ -3,8 +3,10 @@
 import scan { LineIndex }
 import /core/theme { Definition, Expression, Theme }
 import /core/value { ValueKind }
-import /syntax/sheets { Setting, ThemeBlock }
+import /syntax/meaning { owner, setting_named }
+import /syntax/sheets { Setting, SheetSyntax, ThemeBlock }
 import ./errors { error_at }
+import ./translation { are_theme_definitions, defines, has_themes, stands_for }
 
 // The theme that the `@token` lines make up. It's always number 0.
 const base_theme = "base"
@@ -19,6 +21,7 @@ pub type Tokens {
 }
   claim is_numbering(@numbers, @names) and is_numbering(@theme_numbers, @theme_names)
   claim @themes.size == @theme_names.size
+  claim every theme in @themes { theme.definitions.size == @names.size }
 
 // Says that the map gives each name its index, and has no other keys. So no name comes twice.
 pub spec fn is_numbering(numbers: Map<Text, Size>, names: [Text]) -> Bool {
@@ -26,20 +29,36 @@ pub spec fn is_numbering(numbers: Map<Text, Size>, names: [Text]) -> Bool {
     and every name, number in numbers { number < names.size and names[number] == name }
 }
 
-pub fn compile_tokens(declared: [Setting], blocks: [ThemeBlock], lines: LineIndex) -> Tokens {
-  claim if succeeds { result.theme_names.first() == "base" }
+pub fn compile_tokens(syntax: SheetSyntax, lines: LineIndex) -> Tokens {
+  claim if succeeds { has_themes(result, syntax, 1 + syntax.themes.size, lines) }
 
   var tokens = Tokens {
-    names: declared.map(setting => setting.name),
-    numbers: number_names(declared, lines),
+    names: syntax.tokens.map(setting => setting.name),
+    numbers: number_names(syntax.tokens, lines),
   }
 
-  base = declared.map(setting => tokens.definition(setting, lines))
-  tokens.add_theme(base_theme, base, declared, lines)
-  for block in blocks {
-    invariant tokens.theme_names.first() == "base"
+  base = syntax.tokens.map(setting => tokens.definition(setting, lines))
+  prove every setting in syntax.tokens { setting_named(syntax.tokens, setting.name) == setting }
+  prove are_theme_definitions(base, syntax, 0, tokens.names, lines)
+  tokens.add_theme(base_theme, base, syntax.tokens, lines)
+  for done, block in syntax.themes {
+    invariant has_themes(tokens, syntax, 1 + done, lines)
 
-    tokens.compile_theme(block, lines)
+    parent = tokens.parent_of(block, lines)
+    prove syntax.themes[..done].find_where(earlier => earlier.name == block.parent)
+      == if parent == 0 { none } else { parent - 1 }
+    definitions = tokens.override(parent, block.settings, lines)
+    prove every name in tokens.names {
+      owner(syntax, done + 1, name)
+        == if setting_named(block.settings, name) is none {
+          owner(syntax, parent, name)
+        } else {
+          done + 1
+        }
+    }
+
+    prove are_theme_definitions(definitions, syntax, done + 1, tokens.names, lines)
+    tokens.add_theme(block.name, definitions, block.settings, lines)
   }
 
   tokens
@@ -66,6 +85,8 @@ pub fn number_names(settings: [Setting], lines: LineIndex) -> Map<Text, Size> {
 
 // Returns the value that a setting gives, with any token's name looked up.
 pub fn Tokens.expression(self, setting: Setting, lines: LineIndex) -> Expression {
+  claim if succeeds { stands_for(result, setting.term, @names) }
+
   match setting.term {
     :literal(value) => :literal(value)
     :token(name) => :token(@number_of(name, setting.offset, lines))
@@ -93,6 +114,10 @@ fn Tokens.number_of(self, name: Str, offset: Size, lines: LineIndex) -> Size {
 
 // Returns a definition for the theme that's being compiled.
 fn Tokens.definition(self, setting: Setting, lines: LineIndex) -> Definition {
+  claim if succeeds {
+    result.theme == @themes.size and defines(result, setting, @names, lines)
+  }
+
   Definition {
     expression: @expression(setting, lines),
     theme: @themes.size,
@@ -100,27 +125,62 @@ fn Tokens.definition(self, setting: Setting, lines: LineIndex) -> Definition {
   }
 }
 
-fn Tokens.compile_theme(edit self, block: ThemeBlock, lines: LineIndex) {
+// Returns the number of the theme that a new one extends.
+fn Tokens.parent_of(self, block: ThemeBlock, lines: LineIndex) -> Size {
+  claim if succeeds { not @theme_numbers.has(block.name) }
+  claim if succeeds {
+    result < @themes.size and @theme_names[result] == (block.parent else "base")
+  }
+
   if @theme_numbers.has(block.name) {
     fail error_at(lines, block.offset, :duplicate_name, "there's already a theme {block.name}")
   }
 
   // A theme can only extend an earlier one, so themes can't form a cycle of their own.
   parent_name = block.parent else base_theme
-  parent = @theme_numbers.get(parent_name) else {
+  @theme_numbers.get(parent_name) else {
     message = "there's no theme {parent_name} before {block.name}"
     fail error_at(lines, block.offset, :unknown_name, message)
   }
+}
 
-  _ = number_names(block.settings, lines)
+// Returns a new theme's definitions, which are its parent's except where it has a setting.
+fn Tokens.override(self, parent: Size, settings: [Setting], lines: LineIndex) -> List<Definition> {
+  require parent < @themes.size
+  claim if succeeds {
+    result.size == @names.size and every token, definition in result {
+      if setting_named(settings, @names[token]) is some(setting) {
+        definition.theme == @themes.size and defines(definition, setting, @names, lines)
+      } else {
+        definition == @themes[parent].definitions[token]
+      }
+    }
+  }
+
+  _ = number_names(settings, lines)
+  prove every setting in settings { setting_named(settings, setting.name) == setting }
   var definitions = copy @themes[parent].definitions
-  for setting in block.settings {
+  for done, setting in settings {
+    invariant definitions.size == @names.size
+    invariant every token, definition in definitions {
+      every at in 0..done {
+        if settings[at].name == @names[token] {
+          definition.theme == @themes.size and defines(definition, settings[at], @names, lines)
+        }
+      }
+    }
+
+    invariant every token, definition in definitions {
+      setting_named(settings, @names[token]) is not none
+        or definition == @themes[parent].definitions[token]
+    }
+
     token = @number_of(setting.name, setting.offset, lines)
     @check_kind(setting, :token(token), lines)
     definitions[token] = @definition(setting, lines)
   }
 
-  @add_theme(block.name, definitions, block.settings, lines)
+  definitions
 }
 
 fn Tokens.add_theme(
@@ -130,7 +190,13 @@ fn Tokens.add_theme(
   settings: [Setting],
   lines: LineIndex,
 ) {
-  proved require not @theme_numbers.has(name)
+  proved require not @theme_numbers.has(name) and definitions.size == @names.size
+  claim if succeeds {
+    @names == old @names
+      and @theme_names == old @theme_names + [name]
+      and (old @themes).is_prefix_of(@themes)
+      and @themes[@themes.size - 1].definitions == old definitions
+  }
 
   theme = Theme.new(definitions) catch cycle {
     names = cycle.tokens.map(token => @names[token])

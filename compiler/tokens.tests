@@ -1,10 +1,7 @@
 import /syntax/sheets { read_sheet }
 import ./errors { CompileError }
 
-fn tokens_of(source: Str) -> Tokens {
-  syntax = read_sheet(source)
-  compile_tokens(syntax.tokens, syntax.themes, LineIndex.new(source))
-}
+fn tokens_of(source: Str) -> Tokens { compile_tokens(read_sheet(source), LineIndex.new(source)) }
 
 fn Tokens.shown(self, theme: Str, token: Str) -> Text? {
   "{@themes[try @theme_numbers.get(theme)].value_of(:token(try @numbers.get(token)))}"

@@ -1,0 +1,33 @@
+// What a sheet says, by the names that are written in it. Only claims use this.
+
+import ./sheets { Setting, SheetSyntax }
+
+pub spec fn setting_named(settings: [Setting], name: Str) -> Setting? {
+  settings.first_where(setting => setting.name == name)
+}
+
+// Theme 0 is the base, and the others follow in the order that they're written.
+pub spec fn theme_name(syntax: SheetSyntax, theme: Int) -> Str {
+  if 1 <= theme <= syntax.themes.size { syntax.themes[theme - 1].name } else { "base" }
+}
+
+pub spec fn theme_settings(syntax: SheetSyntax, theme: Int) -> [Setting] {
+  if 1 <= theme <= syntax.themes.size { syntax.themes[theme - 1].settings } else { syntax.tokens }
+}
+
+// Returns the theme whose setting gives a token its meaning in `theme`. That's the theme itself if
+// it sets the token, and otherwise whichever one does so for its parent.
+pub spec fn owner(syntax: SheetSyntax, theme: Int, token: Str) -> Int {
+  decreases theme
+
+  if not 1 <= theme <= syntax.themes.size { return 0 }
+  block = syntax.themes[theme - 1]
+  if setting_named(block.settings, token) is not none { return theme }
+  parent =
+    syntax.themes[..theme - 1].find_where(earlier => earlier.name == block.parent) else return 0
+  owner(syntax, parent + 1, token)
+}
+
+pub spec fn token_setting(syntax: SheetSyntax, theme: Int, token: Str) -> Setting? {
+  setting_named(theme_settings(syntax, owner(syntax, theme, token)), token)
+}
