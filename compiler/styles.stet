@@ -3,12 +3,16 @@
 import scan { LineIndex }
 import /core/cascade { Cascade, Property }
 import /core/rules { Declaration, Rule, Rules }
+import /syntax/meaning { WrittenRule, setting_named, written_rules }
 import /syntax/selectors { selector_text }
 import /syntax/sheets { Setting, SheetSyntax }
 import ./errors { error_at }
-import ./tokens { Tokens, number_names }
+import ./tokens { Tokens, is_numbering, number_names }
+import ./translation { are_declarations, are_properties, are_rules, declares, has_styles }
 
 pub fn compile_styles(syntax: SheetSyntax, tokens: Tokens, lines: LineIndex) -> Cascade {
+  claim if succeeds { has_styles(result, syntax, tokens.names, lines) }
+
   numbers = number_names(syntax.properties.map(property => property.initial), lines)
   properties = syntax.properties.map(property => Property {
     name: property.initial.name,
@@ -16,22 +20,25 @@ pub fn compile_styles(syntax: SheetSyntax, tokens: Tokens, lines: LineIndex) -> 
     initial: declaration_of(property.initial, tokens, lines),
   })
 
-  var rules = Rules.new()
-  for block in syntax.rules {
-    _ = number_names(block.settings, lines)
-    var declarations = Map<Size, Declaration>()
-    for setting in block.settings {
-      property = numbers.get(setting.name) else fail error_at(
-        lines,
-        setting.offset,
-        :unknown_name,
-        "there's no property {setting.name}",
-      )
-      tokens.check_kind(setting, properties[property].initial.expression, lines)
-      declarations[property] = declaration_of(setting, tokens, lines)
-    }
+  prove are_properties(properties, syntax.properties, tokens.names, lines)
 
-    for selector in block.selectors {
+  var rules = Rules.new()
+  for done, block in syntax.rules {
+    invariant are_rules(
+      rules.all,
+      written_rules(syntax.rules[..done]),
+      properties,
+      tokens.names,
+      lines,
+    )
+
+    declarations = compile_block(block.settings, properties, numbers, tokens, lines)
+    spec earlier = written_rules(syntax.rules[..done])
+    spec own = block.selectors.map(selector => WrittenRule { selector, settings: block.settings })
+    prove written_rules(syntax.rules[..done + 1]) == earlier + own
+    for listed, selector in block.selectors {
+      invariant are_rules(rules.all, earlier + own[..listed], properties, tokens.names, lines)
+
       rules.add(Rule {
         selector,
         selector_text: selector_text(selector),
@@ -44,6 +51,47 @@ pub fn compile_styles(syntax: SheetSyntax, tokens: Tokens, lines: LineIndex) -> 
   Cascade { properties, rules }
 }
 
+// Returns a block's declarations, by the numbers of their properties.
+fn compile_block(
+  settings: [Setting],
+  properties: [Property],
+  numbers: Map<Text, Size>,
+  tokens: Tokens,
+  lines: LineIndex,
+) -> Map<Size, Declaration> {
+  proved require is_numbering(numbers, properties.map(property => property.name))
+  claim if succeeds {
+    are_declarations(result, settings, properties, tokens.names, lines)
+  }
+
+  _ = number_names(settings, lines)
+  prove every setting in settings { setting_named(settings, setting.name) == setting }
+  var declarations = Map<Size, Declaration>()
+  for done, setting in settings {
+    invariant every number, property in properties {
+      every at in 0..done {
+        if settings[at].name == property.name {
+          declarations.get(number) is some(declaration)
+            and declares(declaration, settings[at], tokens.names, lines)
+        }
+      }
+    }
+
+    invariant every number, _ in declarations {
+      number < properties.size and setting_named(settings, properties[number].name) is not none
+    }
+
+    property = numbers.get(setting.name)
+      else fail error_at(lines, setting.offset, :unknown_name, "there's no property {setting.name}")
+    tokens.check_kind(setting, properties[property].initial.expression, lines)
+    declarations[property] = declaration_of(setting, tokens, lines)
+  }
+
+  declarations
+}
+
 fn declaration_of(setting: Setting, tokens: Tokens, lines: LineIndex) -> Declaration {
+  claim if succeeds { declares(result, setting, tokens.names, lines) }
+
   Declaration { expression: tokens.expression(setting, lines), line: lines.line_at(setting.offset) }
 }

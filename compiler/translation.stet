@@ -2,9 +2,14 @@
 // use this.
 
 import scan { LineIndex }
+import /core/cascade { Cascade, Property }
+import /core/rules { Declaration, Rule }
 import /core/theme { Definition, Expression }
-import /syntax/meaning { owner, theme_name, token_setting }
-import /syntax/sheets { Setting, SheetSyntax, Term }
+import /syntax/meaning {
+  WrittenRule, owner, setting_named, theme_name, token_setting, written_rules,
+}
+import /syntax/selectors { selector_text }
+import /syntax/sheets { PropertyLine, Setting, SheetSyntax, Term }
 import ./tokens { Tokens }
 
 pub spec fn stands_for(expression: Expression, term: Term, token_names: [Text]) -> Bool {
@@ -54,4 +59,81 @@ pub spec fn has_themes(tokens: Tokens, syntax: SheetSyntax, count: Int, lines: L
           lines,
         )
     }
+}
+
+pub spec fn declares(
+  declaration: Declaration,
+  setting: Setting,
+  token_names: [Text],
+  lines: LineIndex,
+) -> Bool {
+  stands_for(declaration.expression, setting.term, token_names)
+    and declaration.line == lines.line_at(setting.offset)
+}
+
+pub spec fn are_properties(
+  properties: [Property],
+  written: [PropertyLine],
+  token_names: [Text],
+  lines: LineIndex,
+) -> Bool {
+  properties.size == written.size and every number, property in properties {
+    property.name == written[number].initial.name
+      and property.is_inherited == written[number].is_inherited
+      and declares(property.initial, written[number].initial, token_names, lines)
+  }
+}
+
+// Says that there's a declaration for just those properties that have a setting.
+pub spec fn are_declarations(
+  declarations: Map<Size, Declaration>,
+  settings: [Setting],
+  properties: [Property],
+  token_names: [Text],
+  lines: LineIndex,
+) -> Bool {
+  every number, property in properties {
+    if setting_named(settings, property.name) is some(setting) {
+      declarations.get(number) is some(declaration)
+        and declares(declaration, setting, token_names, lines)
+    } else {
+      not declarations.has(number)
+    }
+  }
+}
+
+pub spec fn are_rules(
+  rules: [Rule],
+  written: [WrittenRule],
+  properties: [Property],
+  token_names: [Text],
+  lines: LineIndex,
+) -> Bool {
+  rules.size == written.size and every number, rule in rules {
+    rule.selector == written[number].selector
+      and rule.selector_text == selector_text(rule.selector)
+      and are_declarations(
+        rule.declarations,
+        written[number].settings,
+        properties,
+        token_names,
+        lines,
+      )
+  }
+}
+
+pub spec fn has_styles(
+  cascade: Cascade,
+  syntax: SheetSyntax,
+  token_names: [Text],
+  lines: LineIndex,
+) -> Bool {
+  are_properties(cascade.properties, syntax.properties, token_names, lines)
+    and are_rules(
+      cascade.rules.all,
+      written_rules(syntax.rules),
+      cascade.properties,
+      token_names,
+      lines,
+    )
 }

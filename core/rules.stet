@@ -35,6 +35,7 @@ pub fn Rules.new() -> Rules { Rules {} }
 
 pub fn Rules.add(edit self, take rule: Rule) {
   proved require is_specificity_of(rule.selector, rule.specificity)
+  claim identical(@all, old @all + [old rule])
 
   @by_name.get_or_insert(filing_name(rule.selector), []).push(@all.size)
   @all.push(rule)

@@ -1,6 +1,7 @@
 // What a sheet says, by the names that are written in it. Only claims use this.
 
-import ./sheets { Setting, SheetSyntax }
+import /core/selector { Selector }
+import ./sheets { RuleBlock, Setting, SheetSyntax }
 
 pub spec fn setting_named(settings: [Setting], name: Str) -> Setting? {
   settings.first_where(setting => setting.name == name)
@@ -30,4 +31,15 @@ pub spec fn owner(syntax: SheetSyntax, theme: Int, token: Str) -> Int {
 
 pub spec fn token_setting(syntax: SheetSyntax, theme: Int, token: Str) -> Setting? {
   setting_named(theme_settings(syntax, owner(syntax, theme, token)), token)
+}
+
+// One selector of a block, with all of that block's settings.
+pub spec data WrittenRule { selector: Selector, settings: List<Setting> }
+
+// Lists a rule for each selector of each block, in the order that they're written.
+pub spec fn written_rules(blocks: [RuleBlock]) -> [WrittenRule] {
+  blocks.flat_map(block => block.selectors.map(selector => WrittenRule {
+    selector,
+    settings: block.settings,
+  }))
 }
