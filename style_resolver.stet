@@ -10,7 +10,7 @@ import ./core/cascade { Candidate, Cascade }
 import ./core/precedence { is_relevant, is_winner }
 import ./core/rules { Declaration }
 import ./core/stability { agree_on, differ_only_in_states, same_winner }
-import ./core/theme { Expression }
+import ./core/theme { Expression, keeps_kind }
 import ./core/value { Value }
 import ./core/widget { Widget, WidgetState, is_theme_of }
 import ./syntax/sheets { read_sheet }
@@ -18,6 +18,7 @@ import ./syntax/sheets { read_sheet }
 // A compiled style sheet. It never changes, so several threads can resolve with it at once.
 pub type Sheet { tokens: Tokens, cascade: Cascade }
   claim @tokens.theme_names.first() == "base"
+  claim @tokens.themes.first() is some(base) and @cascade.has_right_kinds(base)
 
 // A widget's appearance. Its names are borrowed from the Sheet.
 pub data Style {
@@ -93,6 +94,16 @@ export fn Sheet.resolve(self, path: [Widget]) -> Style fails ResolveError {
     }
   }
 
+  // **A property keeps the kind that it's declared with,** whatever the rule and the theme.
+  claim if succeeds {
+    every property, resolved in result.properties {
+      @tokens.themes[0].can_replace(
+        :literal(resolved.value),
+        @cascade.properties[property].initial.expression,
+      )
+    }
+  }
+
   claim if succeeds {
     every property in result.properties {
       every state in property.depends_on { result.relevant_states.has(state) }
@@ -106,6 +117,7 @@ export fn Sheet.resolve(self, path: [Widget]) -> Style fails ResolveError {
   states = @cascade.relevant_states(path, candidates, winners)
   properties = List.filled_by(winners.size, property => {
     declaration = @cascade.declaration(property, winners[property])
+    proof keeps_kind(@tokens.themes[0], @tokens.themes[theme], declaration.expression)
     ResolvedProperty {
       name: @cascade.properties[property].name,
       value: @tokens.themes[theme].value_of(declaration.expression),

@@ -1,7 +1,7 @@
 // Compiles a sheet's properties and rules.
 
 import scan { LineIndex }
-import /core/cascade { Cascade, Property }
+import /core/cascade { Cascade, Property, have_right_kinds }
 import /core/rules { Declaration, Rule, Rules }
 import /syntax/meaning { WrittenRule, setting_named, written_rules }
 import /syntax/selectors { selector_text }
@@ -11,7 +11,9 @@ import ./tokens { Tokens, is_numbering, number_names }
 import ./translation { are_declarations, are_properties, are_rules, declares, has_styles }
 
 pub fn compile_styles(syntax: SheetSyntax, tokens: Tokens, lines: LineIndex) -> Cascade {
+  proved require tokens.themes.size > 0
   claim if succeeds { has_styles(result, syntax, tokens.names, lines) }
+  claim if succeeds { result.has_right_kinds(tokens.themes[0]) }
 
   numbers = number_names(syntax.properties.map(property => property.initial), lines)
   properties = syntax.properties.map(property => Property {
@@ -24,6 +26,10 @@ pub fn compile_styles(syntax: SheetSyntax, tokens: Tokens, lines: LineIndex) -> 
 
   var rules = Rules.new()
   for done, block in syntax.rules {
+    invariant every rule in rules.all {
+      have_right_kinds(rule.declarations, properties, tokens.themes[0])
+    }
+
     invariant are_rules(
       rules.all,
       written_rules(syntax.rules[..done]),
@@ -37,6 +43,10 @@ pub fn compile_styles(syntax: SheetSyntax, tokens: Tokens, lines: LineIndex) -> 
     spec own = block.selectors.map(selector => WrittenRule { selector, settings: block.settings })
     prove written_rules(syntax.rules[..done + 1]) == earlier + own
     for listed, selector in block.selectors {
+      invariant every rule in rules.all {
+        have_right_kinds(rule.declarations, properties, tokens.themes[0])
+      }
+
       invariant are_rules(rules.all, earlier + own[..listed], properties, tokens.names, lines)
 
       rules.add(Rule {
@@ -60,6 +70,8 @@ fn compile_block(
   lines: LineIndex,
 ) -> Map<Size, Declaration> {
   proved require is_numbering(numbers, properties.map(property => property.name))
+  proved require tokens.themes.size > 0
+  claim if succeeds { have_right_kinds(result, properties, tokens.themes[0]) }
   claim if succeeds {
     are_declarations(result, settings, properties, tokens.names, lines)
   }
@@ -68,6 +80,7 @@ fn compile_block(
   prove every setting in settings { setting_named(settings, setting.name) == setting }
   var declarations = Map<Size, Declaration>()
   for done, setting in settings {
+    invariant have_right_kinds(declarations, properties, tokens.themes[0])
     invariant every number, property in properties {
       every at in 0..done {
         if settings[at].name == property.name {

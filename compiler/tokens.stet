@@ -1,7 +1,7 @@
 // Compiles a sheet's tokens and themes.
 
 import scan { LineIndex }
-import /core/theme { Definition, Expression, Theme }
+import /core/theme { Definition, Expression, Theme, allows_its_own }
 import /core/value { ValueKind }
 import /syntax/meaning { owner, setting_named }
 import /syntax/sheets { Setting, SheetSyntax, ThemeBlock }
@@ -22,6 +22,8 @@ pub type Tokens {
   claim is_numbering(@numbers, @names) and is_numbering(@theme_numbers, @theme_names)
   claim @themes.size == @theme_names.size
   claim every theme in @themes { theme.definitions.size == @names.size }
+  // No theme turns a color into a size, or the reverse.
+  claim every theme in @themes { @themes[0].allows(theme.definitions) }
 
 // Says that the map gives each name its index, and has no other keys. So no name comes twice.
 pub spec fn is_numbering(numbers: Map<Text, Size>, names: [Text]) -> Bool {
@@ -96,6 +98,14 @@ pub fn Tokens.expression(self, setting: Setting, lines: LineIndex) -> Expression
 // Refuses a setting that gives a color in place of a size, or the reverse. Themes pass this test
 // too, so an expression is the same kind in all of them as it is in the base.
 pub fn Tokens.check_kind(self, setting: Setting, replaced: Expression, lines: LineIndex) {
+  claim if succeeds {
+    every expression: Expression {
+      if stands_for(expression, setting.term, @names) {
+        @themes[0].can_replace(expression, replaced)
+      }
+    }
+  }
+
   wanted = @kind_of(replaced)
   found = @kind_of(@expression(setting, lines))
   if found != wanted {
@@ -147,6 +157,7 @@ fn Tokens.parent_of(self, block: ThemeBlock, lines: LineIndex) -> Size {
 // Returns a new theme's definitions, which are its parent's except where it has a setting.
 fn Tokens.override(self, parent: Size, settings: [Setting], lines: LineIndex) -> List<Definition> {
   require parent < @themes.size
+  claim if succeeds { @themes[0].allows(result) }
   claim if succeeds {
     result.size == @names.size and every token, definition in result {
       if setting_named(settings, @names[token]) is some(setting) {
@@ -161,7 +172,7 @@ fn Tokens.override(self, parent: Size, settings: [Setting], lines: LineIndex) ->
   prove every setting in settings { setting_named(settings, setting.name) == setting }
   var definitions = copy @themes[parent].definitions
   for done, setting in settings {
-    invariant definitions.size == @names.size
+    invariant @themes[0].allows(definitions)
     invariant every token, definition in definitions {
       every at in 0..done {
         if settings[at].name == @names[token] {
@@ -191,6 +202,7 @@ fn Tokens.add_theme(
   lines: LineIndex,
 ) {
   proved require not @theme_numbers.has(name) and definitions.size == @names.size
+  proved require if @themes.first() is some(base) { base.allows(definitions) }
   claim if succeeds {
     @names == old @names
       and @theme_names == old @theme_names + [name]
@@ -207,6 +219,7 @@ fn Tokens.add_theme(
     fail error_at(lines, culprit.offset, :token_cycle, message)
   }
 
+  proof allows_its_own(theme)
   @theme_numbers[name] = @themes.size
   @theme_names.push(name)
   @themes.push(theme)

@@ -4,6 +4,7 @@ import ./matching { is_tested }
 import ./precedence { applies, is_genuine, is_relevant, is_winner, loses_to, offers }
 import ./rules { Declaration, Rules }
 import ./selector { Specificity }
+import ./theme { Theme }
 import ./widget { Widget, WidgetState }
 
 pub data Property { name: Text, is_inherited: Bool, initial: Declaration }
@@ -16,6 +17,23 @@ pub Candidate is Ordered
 
 // A property's number is its index in `properties`.
 pub data Cascade { properties: List<Property>, rules: Rules }
+
+// Says that each declaration is for a property that exists, and is of that property's kind.
+pub spec fn Cascade.has_right_kinds(self, base: Theme) -> Bool {
+  every property in @properties { base.lookup(property.initial.expression) is not none }
+    and every rule in @rules.all { have_right_kinds(rule.declarations, @properties, base) }
+}
+
+pub spec fn have_right_kinds(
+  declarations: Map<Size, Declaration>,
+  properties: [Property],
+  base: Theme,
+) -> Bool {
+  every property, declaration in declarations {
+    property < properties.size
+      and base.can_replace(declaration.expression, properties[property].initial.expression)
+  }
+}
 
 spec fn Cascade.has_all_candidates(self, path: [Widget], candidates: [Candidate]) -> Bool {
   every candidate in candidates { is_genuine(self, path, candidate) }

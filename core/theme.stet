@@ -1,7 +1,7 @@
 // A theme gives every token a value. Tokens and themes are known here by their numbers.
 
 import graph { Graph }
-import ./value { Value }
+import ./value { Value, is_same_kind }
 
 pub type Expression = literal(Value) | token(Size)
 
@@ -82,7 +82,92 @@ pub fn Theme.new(take definitions: List<Definition>) -> Theme fails TokenCycle {
   Theme { definitions, values }
 }
 
+// This is none if the expression names a token that doesn't exist.
+pub spec fn Theme.lookup(self, expression: Expression) -> Value? {
+  match expression {
+    :literal(value) => value
+    :token(token) => @values.get(token)
+  }
+}
+
+// Says that both expressions are colors, or that both are sizes.
+pub spec fn Theme.can_replace(self, expression: Expression, replaced: Expression) -> Bool {
+  @lookup(expression) is some(value)
+    and @lookup(replaced) is some(other)
+    and is_same_kind(value, other)
+}
+
+// Says that each definition is of its token's kind, going by this theme's values.
+pub spec fn Theme.allows(self, definitions: [Definition]) -> Bool {
+  definitions.size == @definitions.size and every token, definition in definitions {
+    @can_replace(definition.expression, :token(token))
+  }
+}
+
+pub proof fn allows_its_own(theme: Theme) {
+  claim theme.allows(theme.definitions)
+
+  prove every token, definition in theme.definitions {
+    theme.lookup(definition.expression) == theme.values[token]
+  } by {
+    if definition.expression is :token(next) and next < theme.values.size {
+      one_end(
+        theme.definitions,
+        next,
+        theme.values[token],
+        theme.values.size - 1,
+        theme.values[next],
+        theme.values.size,
+      )
+    }
+  }
+}
+
+proof fn one_end(
+  definitions: [Definition],
+  token: Int,
+  a: Value,
+  a_limit: Int,
+  b: Value,
+  b_limit: Int,
+) {
+  decreases a_limit
+  require leads_to(definitions, token, a, a_limit) and leads_to(definitions, token, b, b_limit)
+  claim a == b
+
+  if definitions[token].expression is :token(next) {
+    one_end(definitions, next, a, a_limit - 1, b, b_limit - 1)
+  }
+}
+
+// If no single definition changes a kind, then no chain of them does.
+pub proof fn keeps_kind(base: Theme, theme: Theme, expression: Expression) {
+  require base.allows(theme.definitions) and base.lookup(expression) is not none
+  claim theme.lookup(expression) is some(value) and base.can_replace(:literal(value), expression)
+
+  if expression is :token(token) {
+    chain_keeps_kind(base, theme.definitions, token, theme.values[token], theme.values.size)
+  }
+}
+
+proof fn chain_keeps_kind(
+  base: Theme,
+  definitions: [Definition],
+  token: Size,
+  value: Value,
+  limit: Int,
+) {
+  decreases limit
+  require base.allows(definitions) and leads_to(definitions, token, value, limit)
+  claim is_same_kind(value, base.values[token])
+
+  if definitions[token].expression is :token(next) {
+    chain_keeps_kind(base, definitions, next, value, limit - 1)
+  }
+}
+
 pub fn Theme.value_of(self, expression: Expression) -> Value {
+  claim result == @lookup(expression)
   claim match expression {
     :literal(literal) => result == literal
     :token(token) => leads_to(@definitions, token, result, @definitions.size)
