@@ -1,6 +1,6 @@
 // Compiles a style sheet, and resolves a widget's appearance from it.
 
-part explanations, guarantees
+part explanations, guarantees, trails
 
 import scan { LineIndex }
 import ./compiler/errors { CompileError, error_at }
@@ -10,7 +10,7 @@ import ./core/cascade { Candidate, Cascade }
 import ./core/precedence { is_relevant, is_winner }
 import ./core/rules { Declaration }
 import ./core/stability { agree_on, differ_only_in_states, same_winner }
-import ./core/theme { Expression, keeps_kind }
+import ./core/theme { Expression, keeps_kind, leads_to, same_value }
 import ./core/value { Value }
 import ./core/widget { Widget, WidgetState, is_theme_of }
 import ./syntax/sheets { read_sheet }
@@ -170,10 +170,16 @@ spec fn Sheet.winner_of(self, origin: Origin) -> Candidate? {
 
 fn Sheet.origin(self, declaration: Declaration, winner: Candidate?, theme: Size) -> Origin {
   from self
+  proved require @tokens.themes.get(theme) is some(each)
+    and each.lookup(declaration.expression) is not none
   claim result.line == declaration.line and (result.rule is none) == (winner is none)
   claim if winner is some(best) and result.rule is some(rule) {
-    rule.depth == best.depth and rule.number == best.rule
+    rule.depth == best.depth
+      and rule.number == best.rule
+      and rule.selector == @cascade.rules.all[best.rule].selector_text
   }
+
+  claim @leads_to_value(declaration.expression, theme, result.tokens)
 
   Origin {
     rule: if winner is some(candidate) { @matched_rule(candidate) } else { none },
@@ -188,22 +194,6 @@ fn Sheet.matched_rule(self, candidate: Candidate) -> MatchedRule {
     depth: candidate.depth,
     number: candidate.rule,
   }
-}
-
-fn Sheet.token_steps(self, start: Expression, theme: Size) -> List<TokenStep> {
-  var steps = List<TokenStep>(), expression = start
-  while expression is :token(token) {
-    definition = @tokens.themes[theme].definitions[token]
-    steps.push(TokenStep {
-      name: @tokens.names[token],
-      theme: @tokens.theme_names[definition.theme],
-      line: definition.line,
-    })
-
-    expression = definition.expression
-  }
-
-  steps
 }
 
 // Returns the number of the widget's theme, which is the base theme if the path names none.

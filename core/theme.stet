@@ -20,7 +20,7 @@ pub type Theme { pub readonly definitions: List<Definition>, values: List<Value>
   }
 
 // Says that following references from a token gets to a value, through at most `limit` tokens.
-spec fn leads_to(definitions: [Definition], token: Int, value: Value, limit: Int) -> Bool {
+pub spec fn leads_to(definitions: [Definition], token: Int, value: Value, limit: Int) -> Bool {
   decreases limit
 
   if limit <= 0 or not 0 <= token < definitions.size { return false }
@@ -108,18 +108,20 @@ pub proof fn allows_its_own(theme: Theme) {
   claim theme.allows(theme.definitions)
 
   prove every token, definition in theme.definitions {
-    theme.lookup(definition.expression) == theme.values[token]
+    theme.lookup(definition.expression) == theme.lookup(:token(token))
   } by {
-    if definition.expression is :token(next) and next < theme.values.size {
-      one_end(
-        theme.definitions,
-        next,
-        theme.values[token],
-        theme.values.size - 1,
-        theme.values[next],
-        theme.values.size,
-      )
-    }
+    same_value(theme, token)
+  }
+}
+
+// A token has the value of what it's defined as.
+pub proof fn same_value(theme: Theme, token: Size) {
+  require token < theme.definitions.size
+  claim theme.lookup(theme.definitions[token].expression) == theme.lookup(:token(token))
+
+  count = theme.values.size
+  if theme.definitions[token].expression is :token(next) and next < count {
+    one_end(theme.definitions, next, theme.values[token], count - 1, theme.values[next], count)
   }
 }
 
