@@ -1,19 +1,24 @@
 // Compiles a style sheet, and resolves a widget's appearance from it.
 
-part explanations, guarantees, trails
+part as_written, explanations, guarantees, trails
 
 import scan { LineIndex }
 import ./compiler/errors { CompileError, error_at }
 import ./compiler/styles { compile_styles }
 import ./compiler/tokens { Tokens, compile_tokens }
+import ./compiler/translation { has_styles, has_themes, stands_for }
 import ./core/cascade { Candidate, Cascade }
-import ./core/precedence { is_relevant, is_winner }
+import ./core/precedence { applies, is_more_specific, is_relevant, is_winner }
 import ./core/rules { Declaration }
 import ./core/stability { agree_on, differ_only_in_states, same_winner }
 import ./core/theme { Expression, keeps_kind, leads_to, same_value }
 import ./core/value { Value }
 import ./core/widget { Widget, WidgetState, is_theme_of }
-import ./syntax/sheets { read_sheet }
+import ./syntax/meaning {
+  WrittenRule, owner, setting_named, theme_name, token_setting, written_rules,
+}
+import ./syntax/selectors { selector_text }
+import ./syntax/sheets { PropertyLine, Setting, SheetSyntax, Term, read_sheet }
 
 // A compiled style sheet. It never changes, so several threads can resolve with it at once.
 pub type Sheet { tokens: Tokens, cascade: Cascade }
@@ -58,11 +63,20 @@ pub data TokenStep { name: Str, theme: Str, line: Int }
 pub type ResolveError = empty_path | unknown_theme(Text) | unknown_property(Text)
 
 export fn Sheet.compile(source: Str) -> Sheet fails CompileError {
+  claim if succeeds and read_sheet(source) returns syntax {
+    result.is_compiled_from(syntax, LineIndex.new(source))
+  }
+
   lines = LineIndex.new(source)
   syntax = read_sheet(source) catch e { fail error_at(lines, e.offset, :syntax, e.message) }
   tokens = compile_tokens(syntax, lines)
   cascade = compile_styles(syntax, tokens, lines)
   Sheet { tokens, cascade }
+}
+
+spec fn Sheet.is_compiled_from(self, syntax: SheetSyntax, lines: LineIndex) -> Bool {
+  has_themes(@tokens, syntax, 1 + syntax.themes.size, lines)
+    and has_styles(@cascade, syntax, @tokens.names, lines)
 }
 
 // Resolves the last widget of a path. The widgets before it are its ancestors, from the root down.
@@ -91,6 +105,12 @@ export fn Sheet.resolve(self, path: [Widget]) -> Style fails ResolveError {
       resolved.name == @cascade.properties[property].name
         and resolved.value == @tokens.themes[@theme_for(path)].value_of(declaration.expression)
         and resolved.origin == @origin(declaration, winner, @theme_for(path))
+    }
+  }
+
+  claim if succeeds {
+    every property, resolved in result.properties {
+      @is_traced(@theme_for(path), property, resolved)
     }
   }
 
@@ -160,6 +180,24 @@ spec fn Sheet.is_decided(self, path: [Widget], property: Int, resolved: Resolved
   is_winner(@cascade, path, property, winner) and every state: WidgetState {
     if is_relevant(@cascade, path, property, winner, state) { resolved.depends_on.has(state) }
   }
+}
+
+// Says that the origin describes a declaration, and the way from there to the value.
+spec fn Sheet.is_traced(self, theme: Int, property: Int, resolved: ResolvedProperty) -> Bool {
+  origin = resolved.origin
+  @cascade.properties.get(property)?.name == resolved.name
+    and (origin.rule is none
+      or (origin.rule is some(rule)
+        and @cascade.rules.all.get(rule.number)?.selector_text == rule.selector))
+    and @declaration_of(property, origin) is some(declaration)
+    and origin.line == declaration.line
+    and is_trail(@tokens, theme, declaration.expression, origin.tokens, :literal(resolved.value))
+}
+
+spec fn Sheet.declaration_of(self, property: Int, origin: Origin) -> Declaration? {
+  initial = (try @cascade.properties.get(property)).initial
+  rule = origin.rule else return initial
+  (try @cascade.rules.all.get(rule.number)).declarations.get(property)
 }
 
 spec fn Sheet.winner_of(self, origin: Origin) -> Candidate? {

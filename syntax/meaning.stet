@@ -1,7 +1,9 @@
 // What a sheet says, by the names that are written in it. Only claims use this.
 
+import /core/matching { is_match }
 import /core/selector { Selector }
-import ./sheets { RuleBlock, Setting, SheetSyntax }
+import /core/widget { Widget }
+import ./sheets { PropertyLine, RuleBlock, Setting, SheetSyntax }
 
 pub spec fn setting_named(settings: [Setting], name: Str) -> Setting? {
   settings.first_where(setting => setting.name == name)
@@ -42,4 +44,12 @@ pub spec fn written_rules(blocks: [RuleBlock]) -> [WrittenRule] {
     selector,
     settings: block.settings,
   }))
+}
+
+// Says that a rule matches the widget at `depth`, and from there gives the path's last widget a
+// property.
+pub spec fn WrittenRule.applies(self, path: [Widget], depth: Int, property: PropertyLine) -> Bool {
+  setting_named(@settings, property.initial.name) is not none
+    and is_match(@selector, path, depth)
+    and (depth == path.size - 1 or property.is_inherited)
 }

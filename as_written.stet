@@ -1,0 +1,198 @@
+// What's promised about a sheet as it's written, from what `read_sheet` gives to what `resolve`
+// returns. Reading the text, counting its lines and printing a selector are only tested.
+
+part of style_resolver
+
+// **A path is resolved just if it has a widget, and the sheet has that widget's theme.**
+pub proof fn valid_paths_are_resolved(source: Str, path: [Widget]) {
+  claim if read_sheet(source) returns syntax and Sheet.compile(source) returns sheet {
+    sheet.can_resolve(path)
+      == (path.size > 0
+        and any theme in 0..=syntax.themes.size { is_theme_of(path, theme_name(syntax, theme)) })
+  }
+}
+
+// **Each property comes from the rule that has to win,** and its origin says so.
+pub proof fn style_is_as_written(source: Str, path: [Widget]) {
+  claim if read_sheet(source) returns syntax
+      and Sheet.compile(source) returns sheet
+      and sheet.resolve(path) returns style {
+    is_right_style(syntax, LineIndex.new(source), path, style)
+  }
+
+  claim if read_sheet(source) returns syntax
+      and Sheet.compile(source) returns sheet
+      and sheet.resolve(path) returns style {
+    every resolved in style.properties {
+      if resolved.origin.rule is some(named) {
+        written_rules(syntax.rules).get(named.number) is some(rule)
+          and named.selector == selector_text(rule.selector)
+      }
+    }
+  }
+
+  if read_sheet(source) returns syntax
+      and Sheet.compile(source) returns sheet
+      and sheet.resolve(path) returns style {
+    lines = LineIndex.new(source)
+    theme = sheet.theme_for(path)
+    prove sheet.is_compiled_from(syntax, lines)
+    prove theme < sheet.tokens.themes.size
+    prove every property, resolved in style.properties {
+      sheet.is_decided(path, property, resolved)
+    }
+
+    prove every property, resolved in style.properties {
+      sheet.is_traced(theme, property, resolved)
+    }
+
+    prove every property, resolved in style.properties {
+      is_right_property(syntax, lines, path, theme, syntax.properties[property], resolved)
+    } by {
+      property_is_as_written(sheet, syntax, lines, path, theme, property, resolved)
+    }
+  }
+}
+
+spec fn is_right_style(
+  syntax: SheetSyntax,
+  lines: LineIndex,
+  path: [Widget],
+  style: Style,
+) -> Bool {
+  is_theme_of(path, style.theme)
+    and style.properties.size == syntax.properties.size
+    and any theme in 0..=syntax.themes.size {
+      theme_name(syntax, theme) == style.theme and every number, resolved in style.properties {
+        is_right_property(syntax, lines, path, theme, syntax.properties[number], resolved)
+      }
+    }
+}
+
+spec fn is_right_property(
+  syntax: SheetSyntax,
+  lines: LineIndex,
+  path: [Widget],
+  theme: Int,
+  property: PropertyLine,
+  resolved: ResolvedProperty,
+) -> Bool {
+  rules = written_rules(syntax.rules)
+  origin = resolved.origin
+  resolved.name == property.initial.name
+    and is_right_rule(rules, path, property, origin.rule)
+    and setting_of(rules, property, origin.rule) is some(setting)
+    and origin.line == lines.line_at(setting.offset)
+    and is_right_trail(syntax, lines, theme, setting.term, origin.tokens, resolved.value)
+}
+
+// Says that the named rule applies, and beats every other that does. So if none is named, none
+// applies.
+spec fn is_right_rule(
+  rules: [WrittenRule],
+  path: [Widget],
+  property: PropertyLine,
+  named: MatchedRule?,
+) -> Bool {
+  (named is none
+      or (named is some(winner)
+        and rules.get(winner.number) is some(rule)
+        and rule.applies(path, winner.depth, property)))
+    and every depth in 0..path.size {
+      every number, rival in rules {
+        if rival.applies(path, depth, property) {
+          named is some(winner) and is_at_least(rules, winner, depth, number)
+        }
+      }
+    }
+}
+
+// The nearer widget wins, then the more specific selector, and then the later one.
+spec fn is_at_least(rules: [WrittenRule], winner: MatchedRule, depth: Int, number: Int) -> Bool {
+  own = rules.get(winner.number) else return false
+  rival = rules.get(number) else return false
+  if winner.depth != depth { return winner.depth > depth }
+  if is_more_specific(own.selector, rival.selector) { return true }
+  not is_more_specific(rival.selector, own.selector) and winner.number >= number
+}
+
+spec fn setting_of(rules: [WrittenRule], property: PropertyLine, named: MatchedRule?) -> Setting? {
+  winner = named else return property.initial
+  setting_named((try rules.get(winner.number)).settings, property.initial.name)
+}
+
+// Says that the steps are the tokens from a term to its value, each with the theme and the line
+// that define it.
+spec fn is_right_trail(
+  syntax: SheetSyntax,
+  lines: LineIndex,
+  theme: Int,
+  term: Term,
+  steps: [TokenStep],
+  value: Value,
+) -> Bool {
+  decreases steps.size
+
+  step = steps.first() else return term is :literal(written) and written == value
+  term is :token(name)
+    and step.name == name
+    and step.theme == theme_name(syntax, owner(syntax, theme, name))
+    and token_setting(syntax, theme, name) is some(setting)
+    and step.line == lines.line_at(setting.offset)
+    and is_right_trail(syntax, lines, theme, setting.term, steps[1..], value)
+}
+
+proof fn property_is_as_written(
+  sheet: Sheet,
+  syntax: SheetSyntax,
+  lines: LineIndex,
+  path: [Widget],
+  theme: Size,
+  property: Size,
+  resolved: ResolvedProperty,
+) {
+  require sheet.is_compiled_from(syntax, lines) and theme < sheet.tokens.themes.size
+  require sheet.is_decided(path, property, resolved) and sheet.is_traced(theme, property, resolved)
+  claim is_right_property(syntax, lines, path, theme, syntax.properties[property], resolved)
+
+  rules = written_rules(syntax.rules)
+  written = syntax.properties[property]
+  prove every depth in 0..path.size {
+    every number, rule in rules {
+      rule.applies(path, depth, written) == applies(sheet.cascade, path, property, depth, number)
+    }
+  }
+
+  prove is_right_rule(rules, path, written, resolved.origin.rule)
+  if setting_of(rules, written, resolved.origin.rule) is some(setting)
+      and sheet.declaration_of(property, resolved.origin) is some(declaration) {
+    trail_is_as_written(
+      sheet.tokens, syntax, lines, theme, declaration.expression, setting.term,
+      resolved.origin.tokens, resolved.value,
+    )
+  }
+}
+
+proof fn trail_is_as_written(
+  tokens: Tokens,
+  syntax: SheetSyntax,
+  lines: LineIndex,
+  theme: Size,
+  start: Expression,
+  term: Term,
+  steps: [TokenStep],
+  value: Value,
+) {
+  decreases steps.size
+  require has_themes(tokens, syntax, 1 + syntax.themes.size, lines)
+    and stands_for(start, term, tokens.names)
+  require is_trail(tokens, theme, start, steps, :literal(value))
+  claim is_right_trail(syntax, lines, theme, term, steps, value)
+
+  if steps.size > 0
+      and start is :token(token)
+      and token_setting(syntax, theme, tokens.names[token]) is some(setting) {
+    next = tokens.themes[theme].definitions[token].expression
+    trail_is_as_written(tokens, syntax, lines, theme, next, setting.term, steps[1..], value)
+  }
+}
