@@ -3,6 +3,22 @@
 
 part of style_resolver
 
+// **A sheet with a token cycle in any theme is refused,** even if nothing uses the theme or token.
+pub proof fn no_cycle_is_accepted(source: Str, theme: Size, token: Size) {
+  claim if read_sheet(source) returns syntax and Sheet.compile(source) returns _ {
+    if theme <= syntax.themes.size and token < syntax.tokens.size {
+      has_end(syntax, theme, syntax.tokens[token].name, syntax.tokens.size)
+    }
+  }
+
+  if read_sheet(source) returns syntax
+      and Sheet.compile(source) returns sheet
+      and sheet.tokens.themes.get(theme)?.lookup(:token(token)) is some(value) {
+    lines = LineIndex.new(source)
+    end_is_as_written(sheet.tokens, syntax, lines, theme, token, value, syntax.tokens.size)
+  }
+}
+
 // **A path is resolved just if it has a widget, and the sheet has that widget's theme.**
 pub proof fn valid_paths_are_resolved(source: Str, path: [Widget]) {
   claim if read_sheet(source) returns syntax and Sheet.compile(source) returns sheet {
@@ -194,5 +210,24 @@ proof fn trail_is_as_written(
       and token_setting(syntax, theme, tokens.names[token]) is some(setting) {
     next = tokens.themes[theme].definitions[token].expression
     trail_is_as_written(tokens, syntax, lines, theme, next, setting.term, steps[1..], value)
+  }
+}
+
+proof fn end_is_as_written(
+  tokens: Tokens,
+  syntax: SheetSyntax,
+  lines: LineIndex,
+  theme: Size,
+  token: Size,
+  value: Value,
+  limit: Int,
+) {
+  decreases limit
+  require has_themes(tokens, syntax, 1 + syntax.themes.size, lines) and theme < tokens.themes.size
+  require leads_to(tokens.themes[theme].definitions, token, value, limit)
+  claim has_end(syntax, theme, tokens.names[token], limit)
+
+  if tokens.themes[theme].definitions[token].expression is :token(next) {
+    end_is_as_written(tokens, syntax, lines, theme, next, value, limit - 1)
   }
 }

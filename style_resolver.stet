@@ -15,7 +15,7 @@ import ./core/theme { Expression, keeps_kind, leads_to, same_value }
 import ./core/value { Value }
 import ./core/widget { Widget, WidgetState, is_theme_of }
 import ./syntax/meaning {
-  WrittenRule, owner, setting_named, theme_name, token_setting, written_rules,
+  WrittenRule, has_end, owner, setting_named, theme_name, token_setting, written_rules,
 }
 import ./syntax/selectors { selector_text }
 import ./syntax/sheets { PropertyLine, Setting, SheetSyntax, Term, read_sheet }

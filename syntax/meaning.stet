@@ -53,3 +53,16 @@ pub spec fn WrittenRule.applies(self, path: [Widget], depth: Int, property: Prop
     and is_match(@selector, path, depth)
     and (depth == path.size - 1 or property.is_inherited)
 }
+
+// Says that following a token's references in a theme gets to a value, through at most `limit`
+// tokens. That's false of a token on a cycle, whatever the limit.
+pub spec fn has_end(syntax: SheetSyntax, theme: Int, token: Str, limit: Int) -> Bool {
+  decreases limit
+
+  if limit <= 0 { return false }
+  setting = token_setting(syntax, theme, token) else return false
+  match setting.term {
+    :literal(_) => true
+    :token(next) => has_end(syntax, theme, next, limit - 1)
+  }
+}
