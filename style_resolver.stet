@@ -82,6 +82,11 @@ spec fn Sheet.is_compiled_from(self, syntax: SheetSyntax, lines: LineIndex) -> B
 // Resolves the last widget of a path. The widgets before it are its ancestors, from the root down.
 export fn Sheet.resolve(self, path: [Widget]) -> Style fails ResolveError {
   from self
+
+  // **No path can crash or hang a call.**
+  claim never panics
+  claim terminates
+
   claim succeeds == @can_resolve(path)
   claim if succeeds { result.properties.size == @cascade.properties.size }
   claim if succeeds { result.theme == @tokens.theme_names[@theme_for(path)] }

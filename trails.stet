@@ -60,7 +60,6 @@ spec fn is_step(tokens: Tokens, theme: Int, token: Int, step: TokenStep) -> Bool
   if not (0 <= theme < tokens.themes.size and 0 <= token < tokens.names.size) { return false }
   definition = tokens.themes[theme].definitions[token]
   step.name == tokens.names[token]
-    and definition.theme < tokens.theme_names.size
     and step.theme == tokens.theme_names[definition.theme]
     and step.line == definition.line
 }

@@ -22,8 +22,13 @@ pub type Tokens {
   claim is_numbering(@numbers, @names) and is_numbering(@theme_numbers, @theme_names)
   claim @themes.size == @theme_names.size
   claim every theme in @themes { theme.definitions.size == @names.size }
+  claim every theme in @themes { is_credited_within(theme.definitions, @themes.size) }
   // No theme turns a color into a size, or the reverse.
   claim every theme in @themes { @themes[0].allows(theme.definitions) }
+
+spec fn is_credited_within(definitions: [Definition], theme_count: Int) -> Bool {
+  every definition in definitions { definition.theme < theme_count }
+}
 
 // Says that the map gives each name its index, and has no other keys. So no name comes twice.
 pub spec fn is_numbering(numbers: Map<Text, Size>, names: [Text]) -> Bool {
@@ -202,6 +207,7 @@ fn Tokens.add_theme(
   lines: LineIndex,
 ) {
   proved require not @theme_numbers.has(name) and definitions.size == @names.size
+  proved require is_credited_within(definitions, @themes.size + 1)
   proved require if @themes.first() is some(base) { base.allows(definitions) }
   claim if succeeds {
     @names == old @names
