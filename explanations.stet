@@ -4,6 +4,9 @@ part of style_resolver
 
 // Explains one property of a path's last widget, in a few lines that are meant for people.
 export fn Sheet.explain(self, path: [Widget], property_name: Str) -> Text fails ResolveError {
+  claim never panics
+  claim terminates
+
   style = @resolve(path)
   number = style.properties.find_where(each => each.name == property_name)
     else fail :unknown_property(property_name)

@@ -135,6 +135,22 @@ export fn Sheet.resolve(self, path: [Widget]) -> Style fails ResolveError {
     }
   }
 
+  // No state is reported but those, so the toolkit doesn't restyle for nothing.
+  claim if succeeds {
+    every property, resolved in result.properties {
+      every state in resolved.depends_on {
+        state.depth < path.size
+          and is_relevant(@cascade, path, property, @winner_of(resolved.origin), state)
+      }
+    }
+  }
+
+  claim if succeeds {
+    every state in result.relevant_states {
+      any property in result.properties { property.depends_on.has(state) }
+    }
+  }
+
   if path.is_empty() { fail :empty_path }
   theme = @theme_for(path)
   candidates = @cascade.candidates(path)
@@ -167,6 +183,10 @@ fn in_order(states: Set<WidgetState>) -> List<WidgetState> {
 fn union_of(sets: [Set<WidgetState>]) -> Set<WidgetState> {
   claim every set in sets {
     every state in set { result.has(state) }
+  }
+
+  claim every state in result {
+    any set in sets { set.has(state) }
   }
 
   var union = Set<WidgetState>()

@@ -140,9 +140,12 @@ pub fn Cascade.relevant_states(
     }
   }
 
+  claim @has_only_relevant(path, winners, result)
+
   var relevant = List.filled(@properties.size, Set<WidgetState>())
   for done, candidate in candidates {
     invariant relevant.size == @properties.size
+    invariant @has_only_relevant(path, winners, relevant)
     invariant every property in 0..relevant.size {
       every at in 0..done {
         @is_counted(path, candidates[at], property, winners[property], relevant[property])
@@ -156,6 +159,7 @@ pub fn Cascade.relevant_states(
     spec before = relevant
     for property, _ in rule.declarations {
       invariant relevant.size == before.size
+      invariant @has_only_relevant(path, winners, relevant)
       invariant every each in 0..relevant.size {
         every state in before[each] { relevant[each].has(state) }
       }
@@ -175,6 +179,19 @@ pub fn Cascade.relevant_states(
   }
 
   relevant
+}
+
+spec fn Cascade.has_only_relevant(
+  self,
+  path: [Widget],
+  winners: [Candidate?],
+  sets: [Set<WidgetState>],
+) -> Bool {
+  sets.size == winners.size and every property in 0..sets.size {
+    every state in sets[property] {
+      state.depth < path.size and is_relevant(self, path, property, winners[property], state)
+    }
+  }
 }
 
 // Says that a set has a candidate's states, if that candidate could decide the property.

@@ -76,6 +76,8 @@ pub fn Selector.relevant_states(self, path: [Widget], depth: Size) -> List<Widge
     if is_tested(self, path, depth, state) { result.has(state) }
   }
 
+  claim every state in result { state.depth <= depth and is_tested(self, path, depth, state) }
+
   var states = List<WidgetState>()
   if @parts.all(part => part.states.is_empty()) { return states }
 
@@ -93,6 +95,7 @@ pub fn Selector.relevant_states(self, path: [Widget], depth: Size) -> List<Widge
   places[depth] = rows[@parts.size - 1][depth]
   for index in reverse 0..@parts.size {
     invariant places.size == depth + 1
+    invariant every state in states { state.depth <= depth and is_tested(self, path, depth, state) }
     invariant index == 0
       or every at in 0..=depth { places[at] == is_used(@parts, index - 1, path, at, depth) }
     invariant every done in index..@parts.size {
@@ -128,6 +131,10 @@ fn Part.states_at(self, places: [Bool]) -> List<WidgetState> {
     if state.depth < places.size and places[state.depth] and @tests(state.state) {
       result.has(state)
     }
+  }
+
+  claim every state in result {
+    state.depth < places.size and places[state.depth] and @tests(state.state)
   }
 
   var states = List<WidgetState>()
