@@ -2,6 +2,7 @@
 
 part as_written, explanations, guarantees, trails
 
+import graph
 import scan { LineIndex }
 import ./compiler/errors { CompileError, error_at }
 import ./compiler/styles { compile_styles }
@@ -11,7 +12,7 @@ import ./core/cascade { Candidate, Cascade }
 import ./core/precedence { applies, is_more_specific, is_relevant, is_winner }
 import ./core/rules { Declaration }
 import ./core/stability { agree_on, differ_only_in_states, same_winner }
-import ./core/theme { Expression, keeps_kind, leads_to, same_value }
+import ./core/theme { Expression, Theme, keeps_kind, leads_to, same_value }
 import ./core/value { Value }
 import ./core/widget { Widget, WidgetState, is_theme_of }
 import ./syntax/meaning {
@@ -63,6 +64,10 @@ pub data TokenStep { name: Str, theme: Str, line: Int }
 pub type ResolveError = empty_path | unknown_theme(Text) | unknown_property(Text)
 
 export fn Sheet.compile(source: Str) -> Sheet fails CompileError {
+  // The graph package doesn't claim that the cycle it reports is a real one, and takes at most 2^30
+  // tokens. The sum is of a selector's classes and states.
+  claim never panics except [Tokens.add_theme, Theme.new, graph.Graph.checked, prelude.Slice.sum]
+  claim terminates
   claim if succeeds and read_sheet(source) returns syntax {
     result.is_compiled_from(syntax, LineIndex.new(source))
   }

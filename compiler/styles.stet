@@ -70,7 +70,8 @@ fn compile_block(
   lines: LineIndex,
 ) -> Map<Size, Declaration> {
   proved require is_numbering(numbers, properties.map(property => property.name))
-  proved require tokens.themes.size > 0
+  proved require tokens.themes.first() is some(base)
+    and every property in properties { base.lookup(property.initial.expression) is not none }
   claim if succeeds { have_right_kinds(result, properties, tokens.themes[0]) }
   claim if succeeds {
     are_declarations(result, settings, properties, tokens.names, lines)

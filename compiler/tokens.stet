@@ -103,6 +103,7 @@ pub fn Tokens.expression(self, setting: Setting, lines: LineIndex) -> Expression
 // Refuses a setting that gives a color in place of a size, or the reverse. Themes pass this test
 // too, so an expression is the same kind in all of them as it is in the base.
 pub fn Tokens.check_kind(self, setting: Setting, replaced: Expression, lines: LineIndex) {
+  proved require @themes.first()?.lookup(replaced) is not none
   claim if succeeds {
     every expression: Expression {
       if stands_for(expression, setting.term, @names) {
@@ -120,6 +121,8 @@ pub fn Tokens.check_kind(self, setting: Setting, replaced: Expression, lines: Li
 }
 
 fn Tokens.kind_of(self, expression: Expression) -> ValueKind {
+  proved require @themes.size > 0 and @themes[0].lookup(expression) is not none
+
   @themes[0].value_of(expression).kind()
 }
 

@@ -169,6 +169,7 @@ proof fn chain_keeps_kind(
 }
 
 pub fn Theme.value_of(self, expression: Expression) -> Value {
+  proved require @lookup(expression) is not none
   claim result == @lookup(expression)
   claim match expression {
     :literal(literal) => result == literal
@@ -179,6 +180,8 @@ pub fn Theme.value_of(self, expression: Expression) -> Value {
 }
 
 fn evaluate(expression: Expression, values: [Value]) -> Value {
+  proved require if expression is :token(token) { token < values.size }
+
   match expression {
     :literal(value) => value
     :token(token) => values[token]

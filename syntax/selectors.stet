@@ -6,6 +6,8 @@ import ./words { name_bytes, read_name }
 
 // Reads a selector, and stops before the `,` or `{` that follows it.
 pub fn read_selector(edit scanner: Scanner) -> Selector {
+  claim scanner.remaining() <= old scanner.remaining()
+
   var parts: List<Part> = [read_part(edit scanner, :descendant)]
   loop {
     end_of_part = scanner.offset()
@@ -23,6 +25,8 @@ pub fn read_selector(edit scanner: Scanner) -> Selector {
 }
 
 fn read_part(edit scanner: Scanner, link: Link) -> Part {
+  claim scanner.remaining() <= old scanner.remaining()
+
   _ = scanner.skip_to_token()
   start = scanner.offset()
   var part = Part { link }

@@ -57,6 +57,8 @@ pub fn read_sheet(source: Str) -> SheetSyntax {
 }
 
 fn read_theme(edit scanner: Scanner) -> ThemeBlock {
+  claim if succeeds { scanner.remaining() < old scanner.remaining() }
+
   _ = scanner.skip_to_token()
   offset = scanner.offset()
   name = read_name(edit scanner, "a theme's name")
@@ -70,12 +72,16 @@ fn read_theme(edit scanner: Scanner) -> ThemeBlock {
 }
 
 fn read_rule(edit scanner: Scanner) -> RuleBlock {
+  claim if succeeds { scanner.remaining() < old scanner.remaining() }
+
   var selectors: List<Selector> = [read_selector(edit scanner)]
   while scanner.eat_token(",") { selectors.push(read_selector(edit scanner)) }
   RuleBlock { selectors, settings: read_settings(edit scanner) }
 }
 
 fn read_settings(edit scanner: Scanner) -> List<Setting> {
+  claim if succeeds { scanner.remaining() < old scanner.remaining() }
+
   var settings = List<Setting>()
   scanner.expect_token("\{")
   while not scanner.eat_token("}") {
@@ -87,6 +93,8 @@ fn read_settings(edit scanner: Scanner) -> List<Setting> {
 }
 
 fn read_setting(edit scanner: Scanner) -> Setting {
+  claim if succeeds { scanner.remaining() < old scanner.remaining() }
+
   _ = scanner.skip_to_token()
   offset = scanner.offset()
   name = read_name(edit scanner, "a name")
