@@ -40,6 +40,33 @@ pub proof fn unreported_states_change_nothing(sheet: Sheet, path: [Widget], chan
   }
 }
 
+// **Nor does it change which states a property depends on.**
+pub proof fn unreported_states_change_no_report(
+  sheet: Sheet,
+  path: [Widget],
+  changed: [Widget],
+  property: Size,
+  state: WidgetState,
+) {
+  require differ_only_in_states(path, changed)
+  claim if sheet.resolve(path) returns before
+      and sheet.resolve(changed) returns after
+      and property < before.properties.size {
+    if agree_on_all(path, changed, before.properties[property].depends_on) {
+      before.properties[property].depends_on.has(state)
+        == after.properties[property].depends_on.has(state)
+    }
+  }
+
+  if sheet.resolve(path) returns before
+      and sheet.resolve(changed) returns _
+      and property < before.properties.size {
+    unreported_states_change_nothing(sheet, path, changed)
+    winner = sheet.winner_of(before.properties[property].origin)
+    same_relevance(sheet.cascade, path, changed, property, winner, state)
+  }
+}
+
 spec fn looks_the_same(a: ResolvedProperty, b: ResolvedProperty) -> Bool {
   a.name == b.name and a.value == b.value and a.origin == b.origin
 }

@@ -11,7 +11,7 @@ import ./compiler/translation { has_styles, has_themes, stands_for }
 import ./core/cascade { Candidate, Cascade }
 import ./core/precedence { applies, is_more_specific, is_relevant, is_winner }
 import ./core/rules { Declaration }
-import ./core/stability { agree_on, differ_only_in_states, same_winner }
+import ./core/stability { agree_on, differ_only_in_states, same_relevance, same_winner }
 import ./core/theme { Expression, Theme, keeps_kind, leads_to, same_value }
 import ./core/value { Value }
 import ./core/widget { Widget, WidgetState, is_theme_of }

@@ -123,3 +123,59 @@ proof fn match_needs_fit(parts: [Part], a: [Widget], b: [Widget], index: Int, at
     }
   }
 }
+
+// Which states are on makes no difference to which are relevant, so long as the winner is the same.
+pub proof fn same_relevance(
+  cascade: Cascade,
+  a: [Widget],
+  b: [Widget],
+  property: Int,
+  winner: Candidate?,
+  state: WidgetState,
+) {
+  require differ_only_in_states(a, b)
+  claim is_relevant(cascade, a, property, winner, state)
+    == is_relevant(cascade, b, property, winner, state)
+
+  prove every depth in 0..a.size {
+    every rule in cascade.rules.all {
+      is_tested(rule.selector, a, depth, state) == is_tested(rule.selector, b, depth, state)
+    }
+  } by {
+    parts = rule.selector.parts
+    prove every index in 0..parts.size {
+      is_used(parts, index, a, state.depth, depth) == is_used(parts, index, b, state.depth, depth)
+    } by {
+      same_use(parts, a, b, index, state.depth, depth)
+    }
+  }
+}
+
+proof fn same_use(parts: [Part], a: [Widget], b: [Widget], index: Int, at: Int, depth: Int) {
+  decreases parts.size - index
+  require differ_only_in_states(a, b)
+  claim is_used(parts, index, a, at, depth) == is_used(parts, index, b, at, depth)
+
+  same_fit(parts, a, b, index, at)
+  if 0 <= index < parts.size - 1 {
+    prove every below in 0..=depth {
+      is_used(parts, index + 1, a, below, depth) == is_used(parts, index + 1, b, below, depth)
+    } by {
+      same_use(parts, a, b, index + 1, below, depth)
+    }
+  }
+}
+
+proof fn same_fit(parts: [Part], a: [Widget], b: [Widget], index: Int, at: Int) {
+  decreases index
+  require differ_only_in_states(a, b)
+  claim can_place(parts, index, a, at, false) == can_place(parts, index, b, at, false)
+
+  if index > 0 {
+    prove every above in 0..at {
+      can_place(parts, index - 1, a, above, false) == can_place(parts, index - 1, b, above, false)
+    } by {
+      same_fit(parts, a, b, index - 1, above)
+    }
+  }
+}
