@@ -82,10 +82,31 @@ static bool inherits_down_a_deep_path() {
   return style.at("p").pixels() == 7 && style.relevant_states.size() == 1998;
 }
 
+static bool reads_a_long_selector_list() {
+  std::string source = "@property p: 0;\n";
+  for (int i = 0; i < 100000; i++) source += ".c" + to_string(i) + ",\n";
+  style::Sheet sheet(source + "#last { p: 7px } .c0 { p: 1px }");
+  style::Property property = sheet.resolve({{"A", "last", {"c0"}}}).at("p");
+  return property.pixels() == 7 && property.origin.line == 100002 && property.origin.rule->selector == "#last";
+}
+
+// Each theme extends the one before it, and only the middle one changes the token.
+static bool follows_a_long_line_of_themes() {
+  std::string source = "@token t: 0; @property p: $t; @theme m0 {}\n";
+  for (int i = 1; i < 100000; i++) {
+    source += "@theme m" + to_string(i) + " extends m" + to_string(i - 1) + (i == 50000 ? " { t: 7px }\n" : " {}\n");
+  }
+  style::Property property = style::Sheet(source).resolve({{"A", "", {}, {}, "m99999"}}).at("p");
+  const style::TokenStep &step = property.origin.tokens.at(0);
+  return property.pixels() == 7 && step.theme == "m50000" && step.line == 50001;
+}
+
 int main() {
   bool is_right = resolves_a_design_system();
   is_right &= timed("A chain of 200,000 tokens", follows_a_long_chain);
   is_right &= timed("A cycle of 200,000 tokens", refuses_a_long_cycle);
   is_right &= timed("A path that's 2,000 deep", inherits_down_a_deep_path);
+  is_right &= timed("A list of 100,000 selectors", reads_a_long_selector_list);
+  is_right &= timed("A line of 100,000 themes", follows_a_long_line_of_themes);
   return is_right ? 0 : 1;
 }
