@@ -11,6 +11,7 @@ fn Sheet.token_steps(self, start: Expression, theme: Size) -> List<TokenStep> {
   spec value = @tokens.themes[theme].lookup(start)
   var steps = List<TokenStep>(), expression = start
   while expression is :token(token) {
+    // The steps so far lead here, and the value is still the same one, with fewer tokens to go.
     invariant is_trail(@tokens, theme, start, steps, expression)
     invariant @tokens.themes[theme].lookup(expression) == value
     invariant if expression is :token(next) and value is some(end) {

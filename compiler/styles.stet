@@ -41,12 +41,10 @@ pub fn compile_styles(syntax: SheetSyntax, tokens: Tokens, lines: LineIndex) -> 
     declarations = compile_block(block.settings, properties, numbers, tokens, lines)
     spec earlier = written_rules(syntax.rules[..done])
     spec own = block.selectors.map(selector => WrittenRule { selector, settings: block.settings })
+
+    // This block adds a rule for each of its selectors.
     prove written_rules(syntax.rules[..done + 1]) == earlier + own
     for listed, selector in block.selectors {
-      invariant every rule in rules.all {
-        have_right_kinds(rule.declarations, properties, tokens.themes[0])
-      }
-
       invariant are_rules(rules.all, earlier + own[..listed], properties, tokens.names, lines)
 
       rules.add(Rule {
@@ -81,7 +79,6 @@ fn compile_block(
   prove every setting in settings { setting_named(settings, setting.name) == setting }
   var declarations = Map<Size, Declaration>()
   for done, setting in settings {
-    invariant have_right_kinds(declarations, properties, tokens.themes[0])
     invariant every number, property in properties {
       every at in 0..done {
         if settings[at].name == property.name {

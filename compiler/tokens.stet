@@ -45,7 +45,6 @@ pub fn compile_tokens(syntax: SheetSyntax, lines: LineIndex) -> Tokens {
   }
 
   base = syntax.tokens.map(setting => tokens.definition(setting, lines))
-  prove every setting in syntax.tokens { setting_named(syntax.tokens, setting.name) == setting }
   prove are_theme_definitions(base, syntax, 0, tokens.names, lines)
   tokens.add_theme(base_theme, base, syntax.tokens, lines)
   for done, block in syntax.themes {
@@ -77,9 +76,6 @@ pub fn number_names(settings: [Setting], lines: LineIndex) -> Map<Text, Size> {
 
   var numbers = Map<Text, Size>()
   for number, setting in settings {
-    invariant every at in 0..number { numbers.get(settings[at].name) == at }
-    invariant every name, at in numbers { at < number and settings[at].name == name }
-
     if numbers.has(setting.name) {
       fail error_at(lines, setting.offset, :duplicate_name, "{setting.name} is given twice")
     }
@@ -177,10 +173,8 @@ fn Tokens.override(self, parent: Size, settings: [Setting], lines: LineIndex) ->
   }
 
   _ = number_names(settings, lines)
-  prove every setting in settings { setting_named(settings, setting.name) == setting }
   var definitions = copy @themes[parent].definitions
   for done, setting in settings {
-    invariant @themes[0].allows(definitions)
     invariant every token, definition in definitions {
       every at in 0..done {
         if settings[at].name == @names[token] {

@@ -95,7 +95,6 @@ pub fn Selector.relevant_states(self, path: [Widget], depth: Size) -> List<Widge
   places[depth] = rows[@parts.size - 1][depth]
   for index in reverse 0..@parts.size {
     invariant places.size == depth + 1
-    invariant every state in states { state.depth <= depth and is_tested(self, path, depth, state) }
     invariant index == 0
       or every at in 0..=depth { places[at] == is_used(@parts, index - 1, path, at, depth) }
     invariant every done in index..@parts.size {

@@ -156,26 +156,11 @@ proof fn same_use(parts: [Part], a: [Widget], b: [Widget], index: Int, at: Int, 
   require differ_only_in_states(a, b)
   claim is_used(parts, index, a, at, depth) == is_used(parts, index, b, at, depth)
 
-  same_fit(parts, a, b, index, at)
   if 0 <= index < parts.size - 1 {
     prove every below in 0..=depth {
       is_used(parts, index + 1, a, below, depth) == is_used(parts, index + 1, b, below, depth)
     } by {
       same_use(parts, a, b, index + 1, below, depth)
-    }
-  }
-}
-
-proof fn same_fit(parts: [Part], a: [Widget], b: [Widget], index: Int, at: Int) {
-  decreases index
-  require differ_only_in_states(a, b)
-  claim can_place(parts, index, a, at, false) == can_place(parts, index, b, at, false)
-
-  if index > 0 {
-    prove every above in 0..at {
-      can_place(parts, index - 1, a, above, false) == can_place(parts, index - 1, b, above, false)
-    } by {
-      same_fit(parts, a, b, index - 1, above)
     }
   }
 }
