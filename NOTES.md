@@ -14,6 +14,7 @@ SPEC.md is a short brief, so these were decided here.
 4. Every property gets a value, and the origin given for it is where that value really came from.
 5. Only an inherited property comes from an ancestor, and then from the nearest one that has a matching rule for it.
 6. No sheet and no widget, however malformed, crashes the toolkit.
+7. A color property never gets a size, nor a size property a color, in any theme.
 
 ## Other rules
 - Types, ids, classes and states aren't declared. A widget may have ones that the sheet never mentions, and a misspelled one in a selector just doesn't match.
@@ -21,6 +22,6 @@ SPEC.md is a short brief, so these were decided here.
 - Tokens and properties may be used before they're declared. A theme can only change tokens, and can't add any.
 - A sheet's first mistake is reported, looking at syntax first, then tokens, each theme, properties and each rule. Within one of those, a name that's given twice is found first, and a cycle last.
 - A comment inside a selector counts as a space.
-- A size with more than three decimals is refused, even if they're zeros, and never rounded. So is one with an exponent, such as `1e3px`.
+- A size with more than three decimals is refused, even if they're zeros, and never rounded.
 - A size may have a sign, and needs digits on only one side of its point, as in `-.5px` or `+1.px`.
 - In C++, an empty id or theme means that the widget has none.

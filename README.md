@@ -60,19 +60,27 @@ Keep each widget's Style. When a state changes, ask `needs_restyle` for that wid
 Button, .chip { padding: $gap; }
 Dialog#save > Row Button.primary:hover:!disabled { background: $accent; }
 ```
-- **Values** are colors (`#rgb`, `#rgba`, `#rrggbb` or `#rrggbbaa`) and sizes (`0`, or `px` with up to three decimals). A token or a property keeps the kind that it's declared with.
+- **Values** are colors (`#rgb`, `#rgba`, `#rrggbb` or `#rrggbbaa`) and sizes (`0`, or `px` with up to three decimals and no exponent). A token or a property keeps the kind that it's declared with.
 - **Selectors** have a type or `*`, an `#id`, any `.classes`, and states that have to be on (`:hover`) or off (`:!hover`). A space means any ancestor, and `>` means the parent. Names are made of ASCII letters, digits, `-` and `_`, and case matters.
 - **The winner** has the most ids, then the most classes and states, then the most types. The later rule wins a tie. If no rule matches, an inherited property comes from the nearest ancestor that has one, and otherwise a property has its initial value.
 - **A widget's theme** is the nearest one on its path, or else `base`. All of its tokens are looked up there, even those that it inherits. A theme extends `base` or an earlier theme.
 - **A sheet is refused** for a token cycle in any theme, an unknown token, property or parent theme, a name that's declared or set twice, or a value of the wrong kind.
 
 ## What's proved
-These hold for every compiled sheet and every path, in calls that return.
-- **The right rule wins.** The rule that an origin names matches, and outranks every other that applies, in the order given above. An origin names no rule only if none applies. The property's value comes from that rule's declaration, or else the initial one. Counting a selector's ids, classes and types is only tested.
-- **Unreported states change nothing.** However many of them change, the theme and every property's value and origin stay the same. That also holds for each property and its own `depends_on`. That the reports themselves stay the same, and list no more than NOTES.md says, is only tested.
-- **No compiled theme has a token cycle.** Each token's references end at a value, and that's the token's value. Gathering a theme's definitions from the sheet is only tested, and so is accepting every sheet that has no cycle.
+These hold for every sheet that compiles and for every path. The proofs start from the tokens, themes, properties and rules that the parser returns, and end at what `resolve` returns. The main ones are in [as_written.stet](as_written.stet) and [guarantees.stet](guarantees.stet).
+- **The right rule wins.** The rule that an origin names matches, and outranks every other selector in the sheet that applies, in the order given above. An origin names no rule only if none applies, and an ancestor only for an inherited property.
+- **The nearest theme applies.** A path is resolved if it has a widget and the sheet has that theme, and is refused otherwise.
+- **An origin is true.** Every property gets a value, from the named rule's setting or else the initial one. The origin lists each token on the way, with the theme whose setting was used. Each of its lines is that of the setting that was used. Counting lines and printing a selector are only tested.
+- **A property keeps its kind.** No rule or theme gives a size to one that's declared with a color, or the reverse.
+- **A sheet with a token cycle in any theme is refused.** That a sheet with no mistakes is accepted is only tested.
+- **Unreported states change nothing.** However many of them change, the theme stays the same, and so do each property's value, its origin and the states that it depends on. That also holds for each property and its own `depends_on`. The reports have just the states that NOTES.md describes. That they're sorted and have no repeats is only tested.
+- **`resolve` and `explain` never panic, and neither they nor `compile` can loop forever.** That says nothing about running out of memory, or about how long a call takes. `compile` can't panic either, except where it orders a theme's tokens, reports a cycle or adds up a selector's classes and states. Those are checked at run time.
 
-Also only tested are reading a sheet and its error messages, picking the nearest theme, the selector text, lines and tokens in an origin, `explain`, and the C++ header. The tests compare random sheets with plain models, and try damaged ones. Indexes and the UTF-8 of what C++ passes are checked at run time, and the header throws `style::Error` if a check fails.
+## What's only tested
+- **Reading a sheet.** Random sheets are written out and read back, and damaged ones are tried.
+- **Which mistake is reported, and where.** Mistakes are put in random sheets, and a plain model says which to expect.
+- **What `explain` says.** Each line is compared with a plain model, as is every field of a style, on random sheets that mix themes, tokens, selector lists and inheritance.
+- **The C++ header,** including threads that share a sheet. The UTF-8 of what C++ passes is checked at run time. The header throws `style::Error` if any check fails.
 
 ## Speed
 With 10,000 rules, 2,000 tokens, 20 themes and 40 properties, compiling took about 50 ms, and resolving a widget 12 deep about 90 µs (hosts/cpp/large.cpp). Each theme keeps about 60 bytes for every token. Resolving can take time in proportion to the square of a path's depth, and took 0.15 s at 2,000 deep.

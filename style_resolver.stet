@@ -88,7 +88,7 @@ spec fn Sheet.is_compiled_from(self, syntax: SheetSyntax, lines: LineIndex) -> B
 export fn Sheet.resolve(self, path: [Widget]) -> Style fails ResolveError {
   from self
 
-  // **No path can crash or hang a call.**
+  // **No path makes this panic or loop forever.**
   claim never panics
   claim terminates
 
@@ -140,7 +140,7 @@ export fn Sheet.resolve(self, path: [Widget]) -> Style fails ResolveError {
     }
   }
 
-  // No state is reported but those, so the toolkit doesn't restyle for nothing.
+  // A state is only reported if the winner tests it, or a rule that would beat the winner does.
   claim if succeeds {
     every property, resolved in result.properties {
       every state in resolved.depends_on {
