@@ -157,3 +157,16 @@ test "an explanation has the origin, and why each rival doesn't win" {
     """
   expect sheet.explain(path, "colour") fails :unknown_property("colour")
 }
+
+test "an explanation doesn't promise a win to a rule that a stronger one would beat" {
+  sheet = sheet_with("Button:hover \{ padding: 1px }\nButton.primary:hover \{ padding: 2px }")
+  expect sheet.resolve(path_of("Button.primary:hover")).properties[2].value == :size(2)
+  expect sheet.explain(path_of("Button.primary"), "padding") == """
+    padding is 0px in theme base
+      no rule applies, so it has its initial value from line 3
+      `Button.primary:hover` on line 5 would win if states made it match Button[0]
+      `Button:hover` on line 4 would win if states made it match Button[0], unless a stronger rule matched too
+      depends on hover of Button[0]
+
+    """
+}
