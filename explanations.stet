@@ -33,7 +33,8 @@ fn origin_text(origin: Origin, path: [Widget]) -> Text {
 
 fn widget_text(path: [Widget], depth: Size) -> Text { "{path[depth].type_name}[{depth}]" }
 
-// Describes the rules that match but lose, and those that only a state keeps from winning.
+// Describes, from the strongest down, the rules that outrank the winner but lack the right states,
+// and those that match but lose.
 fn Sheet.rival_lines(self, path: [Widget], property: Size) -> List<Text> {
   var candidates = @cascade.candidates(path)
   winner = @cascade.winners(path, candidates)[property]
@@ -53,7 +54,9 @@ fn Sheet.rival_lines(self, path: [Widget], property: Size) -> List<Text> {
         lines.push("{rival} matches {widget}, but {why_beaten(candidate, best)}")
       }
     } else if not rule.selector.relevant_states(path, candidate.depth).is_empty() {
-      lines.push("{rival} would win if states made it match {widget}")
+      // The states that make this one match may do the same for one that's already listed.
+      caveat = if lines.is_empty() { "" } else { ", unless a stronger rule matched too" }
+      lines.push("{rival} would win if states made it match {widget}{caveat}")
     }
   }
 

@@ -141,8 +141,8 @@ test "an explanation has the origin, and why each rival doesn't win" {
       through $text, from theme base on line 1
       through $ink, from theme dark on line 2
       `:hover` on line 8 would win if states made it match Button[2]
-      `Dialog:active` on line 7 would win if states made it match Dialog[1]
-      `:hover` on line 8 would win if states made it match Dialog[1]
+      `Dialog:active` on line 7 would win if states made it match Dialog[1], unless a stronger rule matched too
+      `:hover` on line 8 would win if states made it match Dialog[1], unless a stronger rule matched too
       `.a` on line 5 matches Dialog[1], but comes earlier
       `Dialog` on line 7 matches Dialog[1], but is less specific
       `Window` on line 4 matches Window[0], but is farther away

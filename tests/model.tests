@@ -167,7 +167,8 @@ fn rival_lines(draft: Draft, path: [Widget], property: Property) -> List<Text> {
     widget = label(path, attempt.depth)
     if not is_match(attempt.steps, path, attempt.depth) {
       if winner is none and not placements(attempt.steps, path, attempt.depth).is_empty() {
-        lines.push("{rival} would win if states made it match {widget}")
+        ending = if lines.size > 0 { ", unless a stronger rule matched too" } else { "" }
+        lines.push("{rival} would win if states made it match {widget}{ending}")
       }
     } else if winner is some(best) {
       reason = if attempt.depth != best.depth {
