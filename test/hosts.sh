@@ -16,6 +16,9 @@ build() {
 build tests -g -fsanitize=address,undefined -fno-sanitize-recover=all
 dist/tests
 
+build memory -g -fsanitize=address,undefined -fno-sanitize-recover=all
+dist/memory
+
 build demo -O2
 dist/demo > dist/demo.txt
 diff hosts/cpp/demo.expected dist/demo.txt

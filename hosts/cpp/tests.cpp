@@ -1,21 +1,8 @@
 // Tests what only a C++ caller can see: conversions, exceptions, lifetimes and threads.
-#include <cstdio>
-#include <cstdlib>
 #include <thread>
 
+#include "expect.hpp"
 #include "style_resolver.hpp"
-
-#define EXPECT(...) \
-  ((__VA_ARGS__) ? void() : (std::fprintf(stderr, "line %d: %s\n", __LINE__, #__VA_ARGS__), std::exit(1)))
-
-template <class Exception, class Call> static std::optional<Exception> thrown(Call call) {
-  try {
-    call();
-  } catch (const Exception &exception) {
-    return exception;
-  }
-  return std::nullopt;
-}
 
 static const char source[] = R"(@token ink: #010203; @token text: $ink;
 @theme dark { ink: #fafbfc80; }
