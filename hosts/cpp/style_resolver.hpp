@@ -107,19 +107,26 @@ struct CompileError : Error {
 
 namespace detail {
 
-// Runs a call of the library so that, if it stops, it throws instead of ending the process.
-template <class Call> auto attempt(Call call) {
-  decltype(call()) result;
-  style_resolver_TryStatus status = style_resolver_TRY(nullptr, result = call());
-  if (status == style_resolver_OUT_OF_MEMORY) throw std::bad_alloc();
-  if (status != style_resolver_RETURNED) throw Error(style_resolver_stopped());
-  return result;
-}
+// Owns all the memory that a call of the library takes, including its result's. Without a heap, a
+// call that ran out of memory would leak what it had.
+class Heap {
+ public:
+  Heap() = default;
+  Heap(const Heap &) = delete;
+  ~Heap() { style_resolver_free_heap(&heap_); }
 
-// Frees what the library returned, however the scope ends.
-template <class T> auto drop_later(T &value, void (*drop)(T *)) {
-  return std::unique_ptr<T, void (*)(T *)>(&value, drop);
-}
+  // Runs a call so that, if it stops, it throws instead of ending the process.
+  template <class Call> auto attempt(Call call) {
+    decltype(call()) result;
+    style_resolver_TryStatus status = style_resolver_TRY(&heap_, result = call());
+    if (status == style_resolver_OUT_OF_MEMORY) throw std::bad_alloc();
+    if (status != style_resolver_RETURNED) throw Error(style_resolver_stopped());
+    return result;
+  }
+
+ private:
+  style_resolver_Heap heap_ = {};
+};
 
 template <class Text> std::string to_string(const Text &text) { return {text.data, text.size}; }
 
@@ -190,8 +197,7 @@ inline Property to_property(const style_resolver_ResolvedProperty &property) {
           convert_each(property.depends_on, to_state)};
 }
 
-[[noreturn]] inline void throw_error(style_resolver_ResolveError &error) {
-  auto guard = drop_later(error, style_resolver_drop_ResolveError);
+[[noreturn]] inline void throw_error(const style_resolver_ResolveError &error) {
   if (error.kind == style_resolver_ResolveError_empty_path) throw ResolveError("the path is empty");
   if (error.kind == style_resolver_ResolveError_unknown_theme) {
     throw ResolveError("there's no theme " + to_string(error.unknown_theme));
@@ -200,8 +206,8 @@ inline Property to_property(const style_resolver_ResolvedProperty &property) {
 }
 
 struct CompiledSheet {
-  std::optional<style_resolver_Sheet> sheet;
-  ~CompiledSheet() { if (sheet) style_resolver_drop_Sheet(&*sheet); }
+  Heap heap;
+  style_resolver_Sheet sheet;
 };
 
 }  // namespace detail
@@ -212,10 +218,10 @@ class Sheet {
   // Throws CompileError if the sheet has a mistake.
   explicit Sheet(std::string_view source) {
     auto compiled = std::make_shared<detail::CompiledSheet>();
-    auto made = detail::attempt([&] { return style_resolver_Sheet_compile({source.data(), source.size()}); });
+    auto made = compiled->heap.attempt([&] { return style_resolver_Sheet_compile({source.data(), source.size()}); });
     if (made.kind == style_resolver_SheetOrCompileError_failed) {
-      auto error = detail::drop_later(made.failed, style_resolver_drop_CompileError);
-      throw CompileError(Problem(error->problem), error->line, error->column, detail::to_string(error->message));
+      const style_resolver_CompileError &error = made.failed;
+      throw CompileError(Problem(error.problem), error.line, error.column, detail::to_string(error.message));
     }
     compiled->sheet = made.ok;
     compiled_ = std::move(compiled);
@@ -229,26 +235,27 @@ class Sheet {
   // doesn't have the widget's theme.
   Style resolve(const Path &path) const {
     detail::LentPath lent(path);
-    auto made = detail::attempt([&] { return style_resolver_Sheet_resolve(handle(), lent.slice()); });
+    detail::Heap heap;
+    auto made = heap.attempt([&] { return style_resolver_Sheet_resolve(handle(), lent.slice()); });
     if (made.kind == style_resolver_StyleOrResolveError_failed) detail::throw_error(made.failed);
-    auto style = detail::drop_later(made.ok, style_resolver_drop_Style);
-    return {detail::to_string(style->theme), detail::convert_each(style->properties, detail::to_property),
-            detail::convert_each(style->relevant_states, detail::to_state)};
+    return {detail::to_string(made.ok.theme), detail::convert_each(made.ok.properties, detail::to_property),
+            detail::convert_each(made.ok.relevant_states, detail::to_state)};
   }
 
   // Says why a property has its value, in a few lines that are meant for people. Throws
   // ResolveError as resolve does, and if the sheet doesn't have the property.
   std::string explain(const Path &path, std::string_view property) const {
     detail::LentPath lent(path);
-    auto made = detail::attempt([&] {
+    detail::Heap heap;
+    auto made = heap.attempt([&] {
       return style_resolver_Sheet_explain(handle(), lent.slice(), {property.data(), property.size()});
     });
     if (made.kind == style_resolver_TextOrResolveError_failed) detail::throw_error(made.failed);
-    return detail::to_string(*detail::drop_later(made.ok, style_resolver_drop_Text));
+    return detail::to_string(made.ok);
   }
 
  private:
-  const style_resolver_Sheet *handle() const { return &*compiled_->sheet; }
+  const style_resolver_Sheet *handle() const { return &compiled_->sheet; }
 
   std::shared_ptr<const detail::CompiledSheet> compiled_;
 };
