@@ -1,7 +1,10 @@
 // A sheet means the same however an editor saved it.
 
+import random
 import /compiler/errors { CompileError }
+import /core/widget { Widget }
 import /style_resolver { Sheet }
+import ./drafts { one_of, property_names, random_draft }
 import ./helpers { path_of }
 
 test "a carriage return ends a comment and a line" {
@@ -13,4 +16,28 @@ test "a carriage return ends a comment and a line" {
 test "a byte order mark isn't a column" {
   expect Sheet.compile("\u{feff}@tokens") fails CompileError { line: 1, column: 1, .. }
   expect Sheet.compile("\u{feff}@token a: $b;") fails CompileError { line: 1, column: 8, .. }
+}
+
+// Returns what a maintainer is told: the mistake and where it is, or why each property is as it is.
+fn outcome(source: Str, path: [Widget]) -> Text {
+  sheet = Sheet.compile(source) catch e { return "{e.line}:{e.column}: {e.message}" }
+  property_names.map(name => sheet.explain(path, name)).join("")
+}
+
+test "line endings and a byte order mark change no value, line or column" (seed: u64) {
+  var rng = random.new(seed), draft = random_draft(edit rng)
+  var lines = draft.write(edit rng)
+    .lines()
+    .map(line => { line + one_of(edit rng, ["", " // Why.", " /* Why. */"]) })
+
+  // Most sheets get a mistake, which is often on the first line.
+  if rng.below(3) > 0 {
+    at = if rng.below(2) == 0 { 0 } else { rng.below(lines.size) }
+    lines[at] = one_of(edit rng, ["?", "/* é */ ?", "@token lost: $missing; "]) + lines[at]
+  }
+
+  var saved = one_of(edit rng, ["", "\u{feff}"])
+  for line in lines { saved.add(line + one_of(edit rng, ["\n", "\r\n", "\r"])) }
+  path = draft.random_path(edit rng, 4)
+  expect outcome(saved, path) == outcome(lines.join("\n") + "\n", path)
 }
