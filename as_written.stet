@@ -5,23 +5,23 @@ part of style_resolver
 
 // **A sheet with a token cycle in any theme is refused,** even if nothing uses the theme or token.
 pub proof fn no_cycle_is_accepted(source: Str, theme: Size, token: Size) {
-  claim if read_sheet(source) returns syntax and Sheet.compile(source) returns _ {
+  claim if read_sheet(plain_text(source)) returns syntax and Sheet.compile(source) returns _ {
     if theme <= syntax.themes.size and token < syntax.tokens.size {
       has_end(syntax, theme, syntax.tokens[token].name, syntax.tokens.size)
     }
   }
 
-  if read_sheet(source) returns syntax
+  if read_sheet(plain_text(source)) returns syntax
       and Sheet.compile(source) returns sheet
       and sheet.tokens.themes.get(theme)?.lookup(:token(token)) is some(value) {
-    lines = LineIndex.new(source)
+    lines = LineIndex.new(plain_text(source))
     end_is_as_written(sheet.tokens, syntax, lines, theme, token, value, syntax.tokens.size)
   }
 }
 
 // **A path is resolved just if it has a widget, and the sheet has that widget's theme.**
 pub proof fn valid_paths_are_resolved(source: Str, path: [Widget]) {
-  claim if read_sheet(source) returns syntax and Sheet.compile(source) returns sheet {
+  claim if read_sheet(plain_text(source)) returns syntax and Sheet.compile(source) returns sheet {
     sheet.can_resolve(path)
       == (path.size > 0
         and any theme in 0..=syntax.themes.size { is_theme_of(path, theme_name(syntax, theme)) })
@@ -30,13 +30,13 @@ pub proof fn valid_paths_are_resolved(source: Str, path: [Widget]) {
 
 // **Each property comes from the rule that has to win,** and its origin says so.
 pub proof fn style_is_as_written(source: Str, path: [Widget]) {
-  claim if read_sheet(source) returns syntax
+  claim if read_sheet(plain_text(source)) returns syntax
       and Sheet.compile(source) returns sheet
       and sheet.resolve(path) returns style {
-    is_right_style(syntax, LineIndex.new(source), path, style)
+    is_right_style(syntax, LineIndex.new(plain_text(source)), path, style)
   }
 
-  claim if read_sheet(source) returns syntax
+  claim if read_sheet(plain_text(source)) returns syntax
       and Sheet.compile(source) returns sheet
       and sheet.resolve(path) returns style {
     every resolved in style.properties {
@@ -47,10 +47,10 @@ pub proof fn style_is_as_written(source: Str, path: [Widget]) {
     }
   }
 
-  if read_sheet(source) returns syntax
+  if read_sheet(plain_text(source)) returns syntax
       and Sheet.compile(source) returns sheet
       and sheet.resolve(path) returns style {
-    lines = LineIndex.new(source)
+    lines = LineIndex.new(plain_text(source))
     theme = sheet.theme_for(path)
     prove sheet.is_compiled_from(syntax, lines)
     prove theme < sheet.tokens.themes.size

@@ -20,6 +20,7 @@ import ./syntax/meaning {
 }
 import ./syntax/selectors { selector_text }
 import ./syntax/sheets { PropertyLine, Setting, SheetSyntax, Term, read_sheet }
+import ./syntax/words { plain_text }
 
 // A compiled style sheet. It never changes, so several threads can resolve with it at once.
 pub type Sheet { tokens: Tokens, cascade: Cascade }
@@ -68,12 +69,13 @@ export fn Sheet.compile(source: Str) -> Sheet fails CompileError {
   // tokens. The sum is of a selector's classes and states.
   claim never panics except [Tokens.add_theme, Theme.new, graph.Graph.checked, prelude.Slice.sum]
   claim terminates
-  claim if succeeds and read_sheet(source) returns syntax {
-    result.is_compiled_from(syntax, LineIndex.new(source))
+  claim if succeeds and read_sheet(plain_text(source)) returns syntax {
+    result.is_compiled_from(syntax, LineIndex.new(plain_text(source)))
   }
 
-  lines = LineIndex.new(source)
-  syntax = read_sheet(source) catch e { fail error_at(lines, e.offset, :syntax, e.message) }
+  text = plain_text(source)
+  lines = LineIndex.new(text)
+  syntax = read_sheet(text) catch e { fail error_at(lines, e.offset, :syntax, e.message) }
   tokens = compile_tokens(syntax, lines)
   cascade = compile_styles(syntax, tokens, lines)
   Sheet { tokens, cascade }

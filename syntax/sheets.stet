@@ -26,11 +26,8 @@ pub data SheetSyntax {
 const value_bytes =
   ascii_set_where(c => c.is_letter() or c.is_digit() or c is '#' | '.' | '-' | '+')
 
-const byte_order_mark = "\u{feff}"
-
 pub fn read_sheet(source: Str) -> SheetSyntax {
   var scanner = new_scanner(source), sheet = SheetSyntax {}
-  _ = scanner.eat(byte_order_mark)
   while scanner.skip_to_token() is some(next) {
     if scanner.eat_keyword("@token", name_bytes) {
       sheet.tokens.push(read_setting(edit scanner))

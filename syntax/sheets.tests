@@ -16,7 +16,7 @@ test "each kind of item is read, in any order" {
   expect sheet.rules[0].settings.map(setting => setting.term) == [:token("ink"), :literal(:size(2))]
 }
 
-expect read_sheet(each("", " // Nothing.", "\u{feff}/**/")) == SheetSyntax {}
+expect read_sheet(each("", " // Nothing.", "/**/")) == SheetSyntax {}
 
 test "a mistake is refused where it is" {
   expect read_sheet("A \{\n  color: blue;\n}") fails ParseError { line: 2, column: 10, .. }

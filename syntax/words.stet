@@ -4,6 +4,14 @@ import scan { Scanner }
 
 pub const name_bytes = ascii_set_where(c => c.is_letter() or c.is_digit() or c is '-' | '_')
 
+const byte_order_mark = "\u{feff}"
+
+// Returns a sheet as an editor shows it. The scan package only ends a line or a comment at an LF,
+// and would count a byte order mark as a column.
+pub fn plain_text(source: Str) -> Text {
+  source.trim_prefix(byte_order_mark).replace("\r\n", "\n").replace("\r", "\n")
+}
+
 pub fn new_scanner(source: Str) -> Scanner {
   scan.new(source, scan.Comments { line: "//", open: "/*", close: "*/" })
 }

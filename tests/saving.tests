@@ -13,7 +13,8 @@ test "a carriage return ends a comment and a line" {
   expect padding.value == :size(1) and padding.origin.line == 3
 }
 
-test "a byte order mark isn't a column" {
+test "a byte order mark is skipped, and isn't a column" {
+  expect Sheet.compile("\u{feff}/**/").resolve(path_of("Button")).properties.is_empty()
   expect Sheet.compile("\u{feff}@tokens") fails CompileError { line: 1, column: 1, .. }
   expect Sheet.compile("\u{feff}@token a: $b;") fails CompileError { line: 1, column: 8, .. }
 }
