@@ -6,6 +6,9 @@ SPEC.md is a short brief, so these were decided here.
 - **What does "most specific" mean?** What it does in CSS: most ids, then most classes and states, then most types.
 - **How exact is the list of relevant states?** It has each state that's tested by the winning rule, or by a rule that would beat it, wherever that rule's types, ids and classes fit. So it never misses a state, but changing a listed one may leave the style as it was.
 - **Are there values other than colors and sizes?** No. The brief names only those two.
+- **Should a sheet's memory be limited?** It isn't, since the brief gives no sizes. Memory grows with themes times tokens, so a 170 KB sheet with 5,000 of each takes 1.2 GB, and the system may kill a toolkit that loads a larger one. If sheets can come from strangers, set a `limit` on the C++ header's heaps, which would give `std::bad_alloc` instead.
+- **Is a comment inside a selector a space?** Yes. So `Button/*.primary*/:hover` means a hovered widget inside a button. CSS would read it as `Button:hover`.
+- **Is text that isn't UTF-8 a mistake in the sheet?** No, it's a bad argument. Even one Latin-1 `©` in a comment gives a plain `style::Error`, with no line and a message that doesn't mention UTF-8. It could be a `CompileError` at that line.
 
 ## Rules that must always hold
 1. The most specific matching rule wins, and the later rule wins a tie.
@@ -13,7 +16,7 @@ SPEC.md is a short brief, so these were decided here.
 3. Changing states that weren't reported as relevant never changes a widget's style.
 4. Every property gets a value, and the origin given for it is where that value really came from.
 5. Only an inherited property comes from an ancestor, and then from the nearest one that has a matching rule for it.
-6. No sheet and no widget, however malformed, crashes the toolkit.
+6. No sheet and no widget, however malformed, crashes the toolkit. A call that's refused memory throws `std::bad_alloc`, and gives back what it took.
 7. A color property never gets a size, nor a size property a color, in any theme.
 
 ## Other rules
@@ -21,7 +24,8 @@ SPEC.md is a short brief, so these were decided here.
 - Only the theme that's in effect has to exist. An unknown theme on an ancestor is no error if a nearer widget names another.
 - Tokens and properties may be used before they're declared. A theme can only change tokens, and can't add any.
 - A sheet's first mistake is reported, looking at syntax first, then tokens, each theme, properties and each rule. Within one of those, a name that's given twice is found first, and a cycle last.
-- A comment inside a selector counts as a space.
+- A line ends with LF, CR LF or CR. A byte order mark at the start is skipped, and columns count characters.
+- An explanation lists other rules from the strongest down. Only the first that lacks the right states is said to be sure of winning if it matched.
 - A size with more than three decimals is refused, even if they're zeros, and never rounded.
 - A size may have a sign, and needs digits on only one side of its point, as in `-.5px` or `+1.px`.
 - In C++, an empty id or theme means that the widget has none.

@@ -77,10 +77,15 @@ These hold for every sheet that compiles and for every path. The proofs start fr
 - **`resolve` and `explain` never panic, and neither they nor `compile` can loop forever.** That says nothing about running out of memory, or about how long a call takes. `compile` can't panic either, except where it orders a theme's tokens, reports a cycle or adds up a selector's classes and states. Those are checked at run time.
 
 ## What's only tested
-- **Reading a sheet.** Random sheets are written out and read back, and damaged ones are tried.
-- **Which mistake is reported, and where.** Mistakes are put in random sheets, and a plain model says which to expect.
-- **What `explain` says.** Each line is compared with a plain model, as is every field of a style, on random sheets that mix themes, tokens, selector lists and inheritance.
-- **The C++ header,** including threads that share a sheet. The UTF-8 of what C++ passes is checked at run time. The header throws `style::Error` if any check fails.
+- **Reading a sheet.** Random sheets are written out and read back, and saved with each kind of line ending. Damaged ones are tried too.
+- **Refusing mistakes other than cycles, and which is reported where.** Mistakes are put in random sheets, and a plain model says which to expect.
+- **What `explain` says.** Each line is compared with a plain model, as is every field of a style, on random sheets that mix themes, tokens, selector lists and inheritance. Where it says that a rule would win, that's tried in every combination of states.
+- **The C++ header,** including `needs_restyle`, threads that share a sheet, and running out of memory at each allocation. The UTF-8 of what C++ passes is checked at run time. The header throws `style::Error` if any check fails.
 
 ## Speed
-With 10,000 rules, 2,000 tokens, 20 themes and 40 properties, compiling took about 50 ms, and resolving a widget 12 deep about 90 µs (hosts/cpp/large.cpp). Each theme keeps about 60 bytes for every token. Resolving can take time in proportion to the square of a path's depth, and took 0.15 s at 2,000 deep.
+With 10,000 rules, 2,000 tokens, 20 themes and 40 properties, compiling took about 50 ms, and resolving a widget 12 deep about 90 µs (hosts/cpp/large.cpp).
+
+Nothing limits a call's time or memory, and some inputs cost far more than their size:
+- Each theme keeps about 50 bytes for every token, so 500 themes and 5,000 tokens took 120 MB.
+- Each selector in a list keeps a copy of its block, so 100,000 selectors with 40 settings took 330 MB.
+- Each rule for an inherited property can take time in proportion to the square of a path's depth. With 100 rules like `Row:hover Row` that each set 8 such properties, resolving took 9 ms inside 30 rows, and 0.3 s inside 200.
