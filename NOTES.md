@@ -2,11 +2,6 @@
 
 ## Open questions
 SPEC.md is a short brief, so these were decided here.
-- **Whose theme colors an inherited token?** The widget's own. If a light window sets `color: $text`, a label in its dark dialog gets the dark theme's `$text`. CSS would hand down the light color.
-- **What does "most specific" mean?** What it does in CSS: most ids, then most classes and states, then most types.
-- **How exact is the list of relevant states?** It has each state that's tested by the winning rule, or by a rule that would beat it, wherever that rule's types, ids and classes fit. So it never misses a state, but changing a listed one may leave the style as it was.
-- **Are there values other than colors and sizes?** No. The brief names only those two.
-- **Should a sheet's memory be limited?** It isn't, since the brief gives no sizes. Memory grows with themes times tokens, so a 170 KB sheet with 5,000 of each takes 1.2 GB, and the system may kill a toolkit that loads a larger one. If sheets can come from strangers, set a `limit` on the C++ header's heaps, which would give `std::bad_alloc` instead.
 - **Is a comment inside a selector a space?** Yes. So `Button/*.primary*/:hover` means a hovered widget inside a button. CSS would read it as `Button:hover`.
 - **Is text that isn't UTF-8 a mistake in the sheet?** No, it's a bad argument. Even one Latin-1 `©` in a comment gives a plain `style::Error`, with no line and a message that doesn't mention UTF-8. It could be a `CompileError` at that line.
 
@@ -16,10 +11,15 @@ SPEC.md is a short brief, so these were decided here.
 3. Changing states that weren't reported as relevant never changes a widget's style.
 4. Every property gets a value, and the origin given for it is where that value really came from.
 5. Only an inherited property comes from an ancestor, and then from the nearest one that has a matching rule for it.
-6. No sheet and no widget, however malformed, crashes the toolkit. A call that's refused memory throws `std::bad_alloc`, and gives back what it took.
+6. No sheet and no widget, however malformed, crashes the toolkit. A call that's refused memory throws `std::bad_alloc`, and gives back what it took. This doesn't cover the system ending a process for the memory that it uses.
 7. A color property never gets a size, nor a size property a color, in any theme.
 
 ## Other rules
+- An inherited token takes the widget's own theme. If a light window sets `color: $text`, a label in its dark dialog gets the dark theme's `$text`.
+- Specificity is CSS's: most ids, then most classes and states, then most types.
+- The relevant states are those tested by the winning rule, or by a rule that would beat it, wherever that rule's types, ids and classes fit. So a listed state may turn out to change nothing.
+- Values are colors and sizes, and nothing else.
+- There's no limit on memory or time, since a toolkit's own maintainers write its sheets. The costs of many themes, long selector lists and deep paths, which README.md gives, are acceptable.
 - Types, ids, classes and states aren't declared. A widget may have ones that the sheet never mentions, and a misspelled one in a selector just doesn't match.
 - Only the theme that's in effect has to exist. An unknown theme on an ancestor is no error if a nearer widget names another.
 - Tokens and properties may be used before they're declared. A theme can only change tokens, and can't add any.

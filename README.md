@@ -86,6 +86,6 @@ These hold for every sheet that compiles and for every path. The proofs start fr
 With 10,000 rules, 2,000 tokens, 20 themes and 40 properties, compiling took about 50 ms, and resolving a widget 12 deep about 90 µs (hosts/cpp/large.cpp).
 
 Nothing limits a call's time or memory, and some inputs cost far more than their size:
-- Each theme keeps about 50 bytes for every token, so 500 themes and 5,000 tokens took 120 MB.
+- Each theme keeps about 50 bytes for every token, so 500 themes and 5,000 tokens took 120 MB, and a 170 KB sheet with 5,000 of each took 1.2 GB.
 - Each selector in a list keeps a copy of its block, so 100,000 selectors with 40 settings took 330 MB.
 - Each rule for an inherited property can take time in proportion to the square of a path's depth. With 100 rules like `Row:hover Row` that each set 8 such properties, resolving took 9 ms inside 30 rows, and 0.3 s inside 200.
