@@ -1,0 +1,51 @@
+// A comment isn't a space.
+
+import /compiler/errors { CompileError }
+import /style_resolver { Sheet }
+import /syntax/selectors { selector_text }
+import ./helpers { path_of, selector_of }
+
+// The rules start on line 2.
+fn sheet_with(rules: Str) -> Sheet { Sheet.compile("@property padding: 0;\n{rules}") }
+
+test "commenting out a class leaves a rule for the same widget" {
+  sheet = sheet_with("Button/*.primary*/:hover \{ padding: 6px; }")
+  button = sheet.resolve(path_of("Button:hover"))
+  padding = button.properties[0]
+  expect padding.value == :size(6)
+  expect padding.origin.rule?.selector == "Button:hover" and padding.origin.line == 2
+  expect button.relevant_states.map(each => "{each.depth}:{each.state}") == ["0:hover"]
+
+  label = sheet.resolve(path_of("Button Label:hover"))
+  expect label.properties[0].value == :size(0) and label.relevant_states.is_empty()
+}
+
+test "only white space outside the comments means any ancestor" {
+  apart = each("Dialog/* x */ .primary", "Dialog /* x */.primary", "Dialog// x\n.primary")
+  expect selector_text(selector_of(apart)) == "Dialog .primary"
+
+  together = each("Dialog/* x *//* y */.primary", "Dialog/* x\ny */.primary")
+  expect selector_text(selector_of(together)) == "Dialog.primary"
+}
+
+test "a comment never joins two names" {
+  expect sheet_with("Dialog/* x */{each("Button", "*")} \{ padding: 6px; }") fails CompileError {
+    problem: :syntax,
+    line: 2,
+    column: 14,
+    ..,
+  }
+}
+
+test "a comment within a piece is refused" {
+  expect sheet_with(
+    "{each("Button.", "Button#", "Button:", "Label:!")}/* x */a \{}"
+  ) fails CompileError { problem: :syntax, line: 2, column: 8, .. }
+}
+
+test "a comment doesn't let a widget have two ids" {
+  expect sheet_with("#a/* x */#b \{}") fails CompileError {
+    message: "a widget has only one id",
+    ..,
+  }
+}
