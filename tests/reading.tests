@@ -1,12 +1,15 @@
 // Writes random syntax with spaces and comments wherever they're allowed, and reads it back.
 
 import random { Rng }
+import scan { ParseError }
 import /core/selector { Part, Selector, StateTest }
 import /core/value { Value }
 import /syntax/sheets { PropertyLine, RuleBlock, Setting, SheetSyntax, ThemeBlock, read_sheet }
 import ./drafts { one_of }
 
-const gaps: List<Text> = [" ", "\t", "\r\n", "/**/", "/* a: b; } é\n*/", "// \{ /*\n"]
+// A `//` comment is among the spaces because of its line end.
+const spaces: List<Text> = [" ", "\t", "\n", "\r\n", "// \{ /*\n"]
+const comments: List<Text> = ["/**/", "/* a: b; } é\n*/", "/*/ // /* **/", "/*.a*/"]
 const names: List<Text> = ["a", "B", "a-b", "_", "9", "extends", "token"]
 
 // Each `write_` method makes up an item, adds its text, and returns what that should be read as.
@@ -19,12 +22,25 @@ fn Writer.count(edit self) -> Int {
   if @rng.below(20) == 0 { @rng.below(40) } else { @rng.below(3) }
 }
 
-fn Writer.add_gap(edit self) { @text.add(one_of(edit @rng, gaps)) }
+fn Writer.allow_comments(edit self) {
+  while @rng.below(3) == 0 { @text.add(one_of(edit @rng, comments)) }
+}
+
+fn Writer.add_space(edit self) {
+  @allow_comments()
+  @text.add(one_of(edit @rng, spaces))
+  @allow_comments()
+}
+
+// Keeps two words apart, outside a selector.
+fn Writer.add_gap(edit self) {
+  if @is_lucky() { @add_space() } else { @text.add(one_of(edit @rng, comments)) }
+}
 
 fn Writer.add_mark(edit self, mark: Str) {
-  if @is_lucky() { @add_gap() }
+  if @is_lucky() { @add_space() } else { @allow_comments() }
   @text.add(mark)
-  if @is_lucky() { @add_gap() }
+  if @is_lucky() { @add_space() } else { @allow_comments() }
 }
 
 fn Writer.write_name(edit self, sigil: Str = "") -> Text {
@@ -60,7 +76,7 @@ fn Writer.write_block(edit self, values: [Value]) -> List<Setting> {
 
 fn Writer.write_part(edit self, is_first: Bool) -> Part {
   var part = Part { link: if is_first or @is_lucky() { :descendant } else { :child } }
-  if part.link == :child { @add_mark(">") } else if not is_first { @add_gap() }
+  if part.link == :child { @add_mark(">") } else if not is_first { @add_space() }
 
   test_count = @count()
   if @is_lucky() {
@@ -70,6 +86,7 @@ fn Writer.write_part(edit self, is_first: Bool) -> Part {
   }
 
   for _ in 0..test_count {
+    @allow_comments()
     match @rng.below(4) {
       0 if part.id is none => part.id = @write_name("#")
       1 => part.states.push(StateTest { state: @write_name(":"), is_on: true })
@@ -133,4 +150,18 @@ test "a sheet reads back as it was written" (seed: u64, values: List<Value>) {
   }
 
   expect read_sheet(writer.text) == sheet
+}
+
+test "a type or * after nothing but comments is refused, whatever piece came before" (seed: u64) {
+  var writer = Writer { rng: random.new(seed) }
+  for at in 0..=writer.count() { _ = writer.write_part(at == 0) }
+  writer.text.add(one_of(edit writer.rng, comments))
+  writer.allow_comments()
+  expect mistake_in("{writer.text}{one_of(edit writer.rng, names + ["*"])} \{}")?.offset
+    == writer.text.size
+}
+
+fn mistake_in(text: Str) -> ParseError? {
+  _ = read_sheet(text) catch e { return e }
+  none
 }
