@@ -2,7 +2,7 @@
 
 import scan { Scanner }
 import /core/selector { Link, Part, Selector, StateTest }
-import ./words { name_bytes, read_name }
+import ./words { name_bytes, read_name, skip_block_comments }
 
 // Reads a selector, and stops before the `,` or `{` that follows it.
 pub fn read_selector(edit scanner: Scanner) -> Selector {
@@ -24,6 +24,8 @@ pub fn read_selector(edit scanner: Scanner) -> Selector {
   }
 }
 
+// Reads the pieces for one widget, with any `/* */` comments between and after them. So whatever
+// is skipped next has white space in it, if only the end of a `//` comment's line.
 fn read_part(edit scanner: Scanner, link: Link) -> Part {
   claim scanner.remaining() <= old scanner.remaining()
 
@@ -36,6 +38,10 @@ fn read_part(edit scanner: Scanner, link: Link) -> Part {
   }
 
   loop {
+    if skip_block_comments(edit scanner) and is_at_type(scanner) {
+      fail scanner.error("a comment isn't a space, so expected a space or > here")
+    }
+
     if scanner.eat(".") {
       part.classes.push(read_name(edit scanner, "a class"))
     } else if scanner.eat(":") {
@@ -51,6 +57,10 @@ fn read_part(edit scanner: Scanner, link: Link) -> Part {
 
   if scanner.offset() == start { fail scanner.error("expected a selector") }
   part
+}
+
+fn is_at_type(scanner: Scanner) -> Bool {
+  scanner.peek_byte() is some(next) and (next == '*' or name_bytes.has(next))
 }
 
 // Returns the selector as a sheet would have it, with no comments or extra spaces.

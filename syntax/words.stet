@@ -16,6 +16,21 @@ pub fn new_scanner(source: Str) -> Scanner {
   scan.new(source, scan.Comments { line: "//", open: "/*", close: "*/" })
 }
 
+// Skips the `/* */` comments that start right here, but no white space. Returns whether it found
+// any.
+pub fn skip_block_comments(edit scanner: Scanner) -> Bool {
+  claim scanner.remaining() <= old scanner.remaining()
+
+  start = scanner.offset()
+  while scanner.rest.strip_prefix("/*") is some(inside) and inside.contains("*/") {
+    _ = scanner.eat("/*")
+    _ = scanner.eat_until_text("*/")
+    _ = scanner.eat("*/")
+  }
+
+  scanner.offset() > start
+}
+
 // Reads a name that starts right here, with no space before it.
 pub fn read_name(edit scanner: Scanner, what: Str) -> Text {
   name = scanner.eat_while(name_bytes)
