@@ -19,6 +19,9 @@ dist/tests
 build memory -g -fsanitize=address,undefined -fno-sanitize-recover=all
 dist/memory
 
+build encoding -g -fsanitize=address,undefined -fno-sanitize-recover=all
+dist/encoding
+
 build demo -O2
 dist/demo > dist/demo.txt
 diff hosts/cpp/demo.expected dist/demo.txt
