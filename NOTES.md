@@ -1,8 +1,7 @@
 # Notes
 
 ## Open questions
-SPEC.md is a short brief, so these were decided here.
-- **Is text that isn't UTF-8 a mistake in the sheet?** No, it's a bad argument. Even one Latin-1 `©` in a comment gives a plain `style::Error`, with no line and a message that doesn't mention UTF-8. It could be a `CompileError` at that line.
+None.
 
 ## Rules that must always hold
 1. The most specific matching rule wins, and the later rule wins a tie.
@@ -13,6 +12,7 @@ SPEC.md is a short brief, so these were decided here.
 6. No sheet and no widget, however malformed, crashes the toolkit. A call that's refused memory throws `std::bad_alloc`, and gives back what it took. This doesn't cover the system ending a process for the memory that it uses.
 7. A color property never gets a size, nor a size property a color, in any theme.
 8. Putting a comment between two pieces of a selector, with no white space added, never changes which widgets it matches or how specific it is.
+9. Whatever bytes a sheet holds, it compiles or gives a compile error with a true line and column, unless memory runs out.
 
 ## Other rules
 - An inherited token takes the widget's own theme. If a light window sets `color: $text`, a label in its dark dialog gets the dark theme's `$text`.
@@ -23,7 +23,9 @@ SPEC.md is a short brief, so these were decided here.
 - Types, ids, classes and states aren't declared. A widget may have ones that the sheet never mentions, and a misspelled one in a selector just doesn't match.
 - Only the theme that's in effect has to exist. An unknown theme on an ancestor is no error if a nearer widget names another.
 - Tokens and properties may be used before they're declared. A theme can only change tokens, and can't add any.
-- A sheet's first mistake is reported, looking at syntax first, then tokens, each theme, properties and each rule. Within one of those, a name that's given twice is found first, and a cycle last.
+- A sheet that isn't UTF-8 has a syntax mistake where its first invalid sequence starts. Overlong forms, surrogates and sequences that are cut short are all invalid.
+- A widget's text or a property's name that isn't UTF-8 gives a plain `style::Error`. That message and a sheet's both mention UTF-8.
+- A sheet's first mistake is reported, looking at its UTF-8 first, then syntax, tokens, each theme, properties and each rule. Within one of those, a name that's given twice is found first, and a cycle last.
 - In a selector, only white space outside comments means "any ancestor". The line end after a `//` comment counts, and one inside `/* */` doesn't.
 - A type or `*` with only comments between it and the piece before is a syntax mistake, at that type or `*`. So is a comment within a piece, as in `Button./* x */primary`, at the comment.
 - A line ends with LF, CR LF or CR. A byte order mark at the start is skipped, and columns count characters.

@@ -4,7 +4,7 @@
 part of style_resolver
 
 // **A sheet with a token cycle in any theme is refused,** even if nothing uses the theme or token.
-pub proof fn no_cycle_is_accepted(source: Str, theme: Size, token: Size) {
+pub proof fn no_cycle_is_accepted(source: [u8], theme: Size, token: Size) {
   claim if read_sheet(plain_text(source)) returns syntax and Sheet.compile(source) returns _ {
     if theme <= syntax.themes.size and token < syntax.tokens.size {
       has_end(syntax, theme, syntax.tokens[token].name, syntax.tokens.size)
@@ -20,7 +20,7 @@ pub proof fn no_cycle_is_accepted(source: Str, theme: Size, token: Size) {
 }
 
 // **A path is resolved just if it has a widget, and the sheet has that widget's theme.**
-pub proof fn valid_paths_are_resolved(source: Str, path: [Widget]) {
+pub proof fn valid_paths_are_resolved(source: [u8], path: [Widget]) {
   claim if read_sheet(plain_text(source)) returns syntax and Sheet.compile(source) returns sheet {
     sheet.can_resolve(path)
       == (path.size > 0
@@ -29,7 +29,7 @@ pub proof fn valid_paths_are_resolved(source: Str, path: [Widget]) {
 }
 
 // **Each property comes from the rule that has to win,** and its origin says so.
-pub proof fn style_is_as_written(source: Str, path: [Widget]) {
+pub proof fn style_is_as_written(source: [u8], path: [Widget]) {
   claim if read_sheet(plain_text(source)) returns syntax
       and Sheet.compile(source) returns sheet
       and sheet.resolve(path) returns style {

@@ -64,13 +64,25 @@ pub data TokenStep { name: Str, theme: Str, line: Int }
 
 pub type ResolveError = empty_path | unknown_theme(Text) | unknown_property(Text)
 
-export fn Sheet.compile(source: Str) -> Sheet fails CompileError {
+// Takes bytes and not text, so that it can say where a sheet stops being UTF-8.
+export fn Sheet.compile(source: [u8]) -> Sheet fails CompileError {
   // The graph package doesn't claim that the cycle it reports is a real one, and takes at most 2^30
   // tokens. The sum is of a selector's classes and states.
   claim never panics except [Tokens.add_theme, Theme.new, graph.Graph.checked, prelude.Slice.sum]
   claim terminates
+  claim if succeeds { source.utf8() is not none }
   claim if succeeds and read_sheet(plain_text(source)) returns syntax {
     result.is_compiled_from(syntax, LineIndex.new(plain_text(source)))
+  }
+
+  if source.find_invalid_utf8() is some(offset) {
+    before = plain_text(source[..offset])
+    fail error_at(
+      LineIndex.new(before),
+      before.size,
+      :syntax,
+      "a sheet must be UTF-8, and this isn't",
+    )
   }
 
   text = plain_text(source)

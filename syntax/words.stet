@@ -8,8 +8,8 @@ const byte_order_mark = "\u{feff}"
 
 // Returns a sheet as an editor shows it. The scan package only ends a line or a comment at an LF,
 // and would count a byte order mark as a column.
-pub fn plain_text(source: Str) -> Text {
-  source.trim_prefix(byte_order_mark).replace("\r\n", "\n").replace("\r", "\n")
+pub fn plain_text(source: [u8]) -> Text {
+  source.utf8_lossy().trim_prefix(byte_order_mark).replace("\r\n", "\n").replace("\r", "\n")
 }
 
 pub fn new_scanner(source: Str) -> Scanner {

@@ -19,6 +19,15 @@ test "a byte order mark is skipped, and isn't a column" {
   expect Sheet.compile("\u{feff}@token a: $b;") fails CompileError { line: 1, column: 8, .. }
 }
 
+test "a sheet that's saved as Latin-1 is refused there, ahead of any other mistake" {
+  expect Sheet.compile(concat(["oops!\r\n// ", [0xa9], " 2027"])) fails CompileError {
+    problem: :syntax,
+    message: "a sheet must be UTF-8, and this isn't",
+    line: 2,
+    column: 4,
+  }
+}
+
 // Returns what a maintainer is told: the mistake and where it is, or why each property is as it is.
 fn outcome(source: Str, path: [Widget]) -> Text {
   sheet = Sheet.compile(source) catch e { return "{e.line}:{e.column}: {e.message}" }

@@ -75,6 +75,7 @@ static void any_call_can_run_out_anywhere() {
 
   run_out_everywhere([&] { return thrown<style::CompileError>([] { style::Sheet("A { b"); }); });
   run_out_everywhere([&] { return thrown<style::CompileError>([] { style::Sheet("@token a: $a;"); }); });
+  run_out_everywhere([&] { return thrown<style::CompileError>([] { style::Sheet("\r// \xa9"); }); });
   run_out_everywhere([&] { return thrown<style::ResolveError>([&] { sheet.resolve(unthemed); }); });
   run_out_everywhere([&] { return thrown<style::ResolveError>([&] { sheet.explain(path, "gap"); }); });
   run_out_everywhere([&] { return thrown<style::Error>([&] { sheet.resolve(garbled); }); });

@@ -91,7 +91,8 @@ enum class Problem {
   token_cycle = style_resolver_Problem_token_cycle,
 };
 
-// The library throws this, or std::bad_alloc. Text that isn't UTF-8 gives a plain Error.
+// The library throws this, or std::bad_alloc. A widget's text or a property's name that isn't UTF-8
+// gives a plain Error.
 struct Error : std::runtime_error { using std::runtime_error::runtime_error; };
 
 struct ResolveError : Error { using Error::Error; };
@@ -120,11 +121,19 @@ class Heap {
     decltype(call()) result;
     style_resolver_TryStatus status = style_resolver_TRY(&heap_, result = call());
     if (status == style_resolver_OUT_OF_MEMORY) throw std::bad_alloc();
-    if (status != style_resolver_RETURNED) throw Error(style_resolver_stopped());
+    if (status != style_resolver_RETURNED) throw Error(why_stopped());
     return result;
   }
 
  private:
+  // The C interface tests a call's arguments, but doesn't say what it found. Of what this header
+  // passes, only text that isn't UTF-8 can fail that test.
+  static std::string why_stopped() {
+    std::string reason = style_resolver_stopped();
+    if (reason.rfind("Where at the boundary", 0) != 0) return reason;
+    return "a widget's text or a property's name isn't UTF-8";
+  }
+
   style_resolver_Heap heap_ = {};
 };
 
@@ -215,10 +224,11 @@ struct CompiledSheet {
 // A compiled style sheet. It never changes, so copies share it, and any thread can use it.
 class Sheet {
  public:
-  // Throws CompileError if the sheet has a mistake.
+  // Throws CompileError if the sheet has a mistake, or isn't UTF-8.
   explicit Sheet(std::string_view source) {
     auto compiled = std::make_shared<detail::CompiledSheet>();
-    auto made = compiled->heap.attempt([&] { return style_resolver_Sheet_compile({source.data(), source.size()}); });
+    style_resolver_Bytes bytes = {reinterpret_cast<const std::uint8_t *>(source.data()), source.size()};
+    auto made = compiled->heap.attempt([&] { return style_resolver_Sheet_compile(bytes); });
     if (made.kind == style_resolver_SheetOrCompileError_failed) {
       const style_resolver_CompileError &error = made.failed;
       throw CompileError(Problem(error.problem), error.line, error.column, detail::to_string(error.message));
