@@ -49,3 +49,32 @@ test "a comment doesn't let a widget have two ids" {
     ..,
   }
 }
+
+test "a comment that's never closed is refused where it starts" {
+  (rules, column) = each(
+    ("/* old", 1),
+    ("Button/* old", 7),
+    ("Button \{ /* old", 10),
+    ("Button \{ padding: /*/ 6px; }", 19),
+  )
+  expect mistake_in(rules) == "syntax at 2:{column}: this comment is never closed"
+}
+
+expect sheet_with("// see /* here") succeeds
+
+test "an earlier mistake comes before a comment that's never closed" {
+  expect mistake_in("Button \{ padding 0 /* old") == "syntax at 2:18: expected `:`"
+  expect mistake_in("Button \{ padding: 6/* old").starts_with("syntax at 2:19: expected a $token")
+
+  // No comment may stand here, closed or not.
+  expect mistake_in("Button./* old") == "syntax at 2:8: expected a class"
+  expect mistake_in("@token a: $/* old") == "syntax at 2:12: expected a token's name"
+}
+
+fn mistake_in(rules: Str) -> Text {
+  _ = sheet_with(rules) catch e {
+    return "{e.problem.name} at {e.line}:{e.column}: {e.message}"
+  }
+
+  "none"
+}
