@@ -13,7 +13,8 @@ const comments: List<Text> = ["/**/", "/* a: b; } é\n*/", "/*/ // /* **/", "/*.
 const names: List<Text> = ["a", "B", "a-b", "_", "9", "extends", "token"]
 
 // Each `write_` method makes up an item, adds its text, and returns what that should be read as.
-type Writer { rng: Rng, text: Text = "" }
+// `places` has offsets in the text where a comment may stand.
+type Writer { rng: Rng, text: Text = "", places: List<Size> = [] }
 
 fn Writer.is_lucky(edit self) -> Bool { @rng.below(2) == 0 }
 
@@ -23,7 +24,11 @@ fn Writer.count(edit self) -> Int {
 }
 
 fn Writer.allow_comments(edit self) {
-  while @rng.below(3) == 0 { @text.add(one_of(edit @rng, comments)) }
+  @places.push(@text.size)
+  while @rng.below(3) == 0 {
+    @text.add(one_of(edit @rng, comments))
+    @places.push(@text.size)
+  }
 }
 
 fn Writer.add_space(edit self) {
@@ -121,24 +126,25 @@ fn Writer.write_theme(edit self, values: [Value]) -> ThemeBlock {
   ThemeBlock { name, parent, settings: @write_block(values), offset }
 }
 
-test "a sheet reads back as it was written" (seed: u64, values: List<Value>) {
-  var writer = Writer { rng: random.new(seed) }, sheet = SheetSyntax {}
-  for _ in 0..4 + writer.count() {
-    if writer.is_lucky() {
-      sheet.rules.push(writer.write_rule(values))
+fn Writer.write_sheet(edit self, values: [Value]) -> SheetSyntax {
+  var sheet = SheetSyntax {}
+  @allow_comments()
+  for _ in 0..4 + @count() {
+    if @is_lucky() {
+      sheet.rules.push(@write_rule(values))
       continue
     }
 
-    keyword = one_of(edit writer.rng, ["@token", "@theme", "@property", "@inherited"])
-    writer.text.add(keyword)
-    writer.add_gap()
+    keyword = one_of(edit @rng, ["@token", "@theme", "@property", "@inherited"])
+    @text.add(keyword)
+    @add_gap()
     if keyword == "@theme" {
-      sheet.themes.push(writer.write_theme(values))
+      sheet.themes.push(@write_theme(values))
       continue
     }
 
-    setting = writer.write_setting(values)
-    writer.add_mark(";")
+    setting = @write_setting(values)
+    @add_mark(";")
     if keyword == "@token" {
       sheet.tokens.push(setting)
     } else {
@@ -149,7 +155,31 @@ test "a sheet reads back as it was written" (seed: u64, values: List<Value>) {
     }
   }
 
+  sheet
+}
+
+test "a sheet reads back as it was written" (seed: u64, values: List<Value>) {
+  var writer = Writer { rng: random.new(seed) }
+  sheet = writer.write_sheet(values)
   expect read_sheet(writer.text) == sheet
+}
+
+test "wherever a comment may stand, one that's never closed is blamed" (
+  seed: u64,
+  values: List<Value>,
+) {
+  var writer = Writer { rng: random.new(seed) }
+  _ = writer.write_sheet(values)
+  for place in writer.rng.sample(writer.places, min(writer.places.size, 30)) {
+    before = writer.text[..place]
+    comment =
+      "/*" + one_of(edit writer.rng, ["", "/", "*", writer.text[place..].replace("*/", "* /")])
+    mistake = mistake_in(before + comment)
+    expect mistake?.offset == place and mistake?.message == "this comment is never closed"
+
+    // A mistake that's just before it comes first.
+    expect mistake_in("{before}?{comment}") == mistake_in("{before}?")
+  }
 }
 
 test "a type or * after nothing but comments is refused, whatever piece came before" (seed: u64) {
