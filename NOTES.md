@@ -28,6 +28,7 @@ None.
 - A sheet's first mistake is reported, looking at its UTF-8 first, then syntax, tokens, each theme, properties and each rule. Within one of those, a name that's given twice is found first, and a cycle last.
 - In a selector, only white space outside comments means "any ancestor". The line end after a `//` comment counts, and one inside `/* */` doesn't.
 - A type or `*` with only comments between it and the piece before is a syntax mistake, at that type or `*`. So is a comment within a piece, as in `Button./* x */primary`, at the comment.
+- Wherever a comment may stand, a `/*` with no `*/` is a syntax mistake at the `/*`: "this comment is never closed". An earlier syntax mistake still comes first.
 - A line ends with LF, CR LF or CR. A byte order mark at the start is skipped, and columns count characters.
 - An explanation lists other rules from the strongest down. Only the first that lacks the right states is said to be sure of winning if it matched.
 - A size with more than three decimals is refused, even if they're zeros, and never rounded.

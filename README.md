@@ -64,7 +64,7 @@ Dialog#save > Row Button.primary:hover:!disabled { background: $accent; }
 - **Selectors** have a type or `*`, an `#id`, any `.classes`, and states that have to be on (`:hover`) or off (`:!hover`). A space means any ancestor, and `>` means the parent. A comment isn't a space, so `Button/*.primary*/:hover` means `Button:hover`, and `Dialog/**/Button` is refused. Names are made of ASCII letters, digits, `-` and `_`, and case matters.
 - **The winner** has the most ids, then the most classes and states, then the most types. The later rule wins a tie. If no rule matches, an inherited property comes from the nearest ancestor that has one, and otherwise a property has its initial value.
 - **A widget's theme** is the nearest one on its path, or else `base`. All of its tokens are looked up there, even those that it inherits. A theme extends `base` or an earlier theme.
-- **A sheet is refused** for bytes that aren't UTF-8, a token cycle in any theme, an unknown token, property or parent theme, a name that's declared or set twice, or a value of the wrong kind.
+- **A sheet is refused** for bytes that aren't UTF-8, a comment that's never closed, a token cycle in any theme, an unknown token, property or parent theme, a name that's declared or set twice, or a value of the wrong kind.
 
 ## What's proved
 These hold for every sheet that compiles and for every path. The proofs start from the tokens, themes, properties and rules that the parser returns, and end at what `resolve` returns. The main ones are in [as_written.stet](as_written.stet) and [guarantees.stet](guarantees.stet).
@@ -77,7 +77,7 @@ These hold for every sheet that compiles and for every path. The proofs start fr
 - **`resolve` and `explain` never panic, and neither they nor `compile` can loop forever.** That says nothing about running out of memory, or about how long a call takes. `compile` can't panic either, except where it orders a theme's tokens, reports a cycle or adds up a selector's classes and states. Those are checked at run time.
 
 ## What's only tested
-- **Reading a sheet.** Random sheets are written out, with comments wherever they may stand, and read back. They're also saved with each kind of line ending. Damaged ones are tried too, and so are random bytes, where a plain decoder says at which line and column they stop being UTF-8.
+- **Reading a sheet.** Random sheets are written out, with comments wherever they may stand, and read back. An unclosed comment is tried in those places too. They're also saved with each kind of line ending. Damaged ones are tried too, and so are random bytes, where a plain decoder says at which line and column they stop being UTF-8.
 - **Refusing mistakes other than cycles and bad UTF-8, and which is reported where.** Mistakes are put in random sheets, and a plain model says which to expect.
 - **What `explain` says.** Each line is compared with a plain model, as is every field of a style, on random sheets that mix themes, tokens, selector lists and inheritance. Where it says that a rule would win, that's tried in every combination of states.
 - **The C++ header,** including `needs_restyle`, threads that share a sheet, and running out of memory at each allocation. The UTF-8 of a widget's text and a property's name is checked at run time. The header throws `style::Error` if any check fails.

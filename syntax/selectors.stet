@@ -2,7 +2,7 @@
 
 import scan { Scanner }
 import /core/selector { Link, Part, Selector, StateTest }
-import ./words { name_bytes, read_name, skip_block_comments }
+import ./words { name_bytes, read_name, skip_block_comments, skip_gap }
 
 // Reads a selector, and stops before the `,` or `{` that follows it.
 pub fn read_selector(edit scanner: Scanner) -> Selector {
@@ -11,7 +11,7 @@ pub fn read_selector(edit scanner: Scanner) -> Selector {
   var parts: List<Part> = [read_part(edit scanner, :descendant)]
   loop {
     end_of_part = scanner.offset()
-    next = scanner.skip_to_token()
+    next = skip_gap(edit scanner)
     if next is none or next == ',' or next == '{' { return Selector { parts } }
 
     if scanner.eat(">") {
@@ -29,7 +29,7 @@ pub fn read_selector(edit scanner: Scanner) -> Selector {
 fn read_part(edit scanner: Scanner, link: Link) -> Part {
   claim scanner.remaining() <= old scanner.remaining()
 
-  _ = scanner.skip_to_token()
+  _ = skip_gap(edit scanner)
   start = scanner.offset()
   var part = Part { link }
   if not scanner.eat("*") {

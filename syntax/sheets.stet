@@ -5,7 +5,7 @@ import scan { Scanner }
 import /core/selector { Selector }
 import /core/value { Value }
 import ./selectors { read_selector }
-import ./words { name_bytes, new_scanner, read_name }
+import ./words { expect_mark, name_bytes, new_scanner, read_name, skip_gap }
 
 pub type Term = literal(Value) | token(Text)
 
@@ -28,7 +28,7 @@ const value_bytes =
 
 pub fn read_sheet(source: Str) -> SheetSyntax {
   var scanner = new_scanner(source), sheet = SheetSyntax {}
-  while scanner.skip_to_token() is some(next) {
+  while skip_gap(edit scanner) is some(next) {
     if scanner.eat_keyword("@token", name_bytes) {
       sheet.tokens.push(read_setting(edit scanner))
     } else if scanner.eat_keyword("@theme", name_bytes) {
@@ -56,12 +56,12 @@ pub fn read_sheet(source: Str) -> SheetSyntax {
 fn read_theme(edit scanner: Scanner) -> ThemeBlock {
   claim if succeeds { scanner.remaining() < old scanner.remaining() }
 
-  _ = scanner.skip_to_token()
+  _ = skip_gap(edit scanner)
   offset = scanner.offset()
   name = read_name(edit scanner, "a theme's name")
   var parent: Text? = none
   if scanner.eat_keyword("extends", name_bytes) {
-    _ = scanner.skip_to_token()
+    _ = skip_gap(edit scanner)
     parent = read_name(edit scanner, "a theme's name")
   }
 
@@ -80,7 +80,7 @@ fn read_settings(edit scanner: Scanner) -> List<Setting> {
   claim if succeeds { scanner.remaining() < old scanner.remaining() }
 
   var settings = List<Setting>()
-  scanner.expect_token("\{")
+  expect_mark(edit scanner, "\{")
   while not scanner.eat_token("}") {
     if scanner.is_at_end() { fail scanner.error("expected }") }
     settings.push(read_setting(edit scanner))
@@ -92,19 +92,20 @@ fn read_settings(edit scanner: Scanner) -> List<Setting> {
 fn read_setting(edit scanner: Scanner) -> Setting {
   claim if succeeds { scanner.remaining() < old scanner.remaining() }
 
-  _ = scanner.skip_to_token()
+  _ = skip_gap(edit scanner)
   offset = scanner.offset()
   name = read_name(edit scanner, "a name")
-  scanner.expect_token(":")
+  expect_mark(edit scanner, ":")
   term = read_term(edit scanner)
 
   // As in CSS, the last setting of a block needs no semicolon.
-  if scanner.skip_to_token() != '}' { scanner.expect_token(";") }
+  if skip_gap(edit scanner) != '}' { expect_mark(edit scanner, ";") }
   Setting { name, term, offset }
 }
 
 fn read_term(edit scanner: Scanner) -> Term {
-  if scanner.eat_token("$") { return :token(read_name(edit scanner, "a token's name")) }
+  _ = skip_gap(edit scanner)
+  if scanner.eat("$") { return :token(read_name(edit scanner, "a token's name")) }
 
   start = scanner.offset()
   value =

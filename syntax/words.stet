@@ -16,6 +16,24 @@ pub fn new_scanner(source: Str) -> Scanner {
   scan.new(source, scan.Comments { line: "//", open: "/*", close: "*/" })
 }
 
+// Skips white space and comments, and returns the next byte. The scan package just stops at a
+// comment that's never closed, so call this before failing anywhere that a comment may stand.
+pub fn skip_gap(edit scanner: Scanner) -> u8? {
+  claim scanner.remaining() <= old scanner.remaining()
+
+  next = scanner.skip_to_token()
+  if scanner.rest.starts_with("/*") { fail scanner.error("this comment is never closed") }
+  next
+}
+
+// Reads punctuation that has to come next, after any white space and comments.
+pub fn expect_mark(edit scanner: Scanner, mark: Str) {
+  claim if succeeds { scanner.remaining() <= old scanner.remaining() - mark.size }
+
+  _ = skip_gap(edit scanner)
+  scanner.expect_token(mark)
+}
+
 // Skips the `/* */` comments that start right here, but no white space. Returns whether it found
 // any.
 pub fn skip_block_comments(edit scanner: Scanner) -> Bool {
