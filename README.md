@@ -77,7 +77,7 @@ These hold for every sheet that compiles and for every path. The proofs start fr
 - **`resolve` and `explain` never panic, and neither they nor `compile` can loop forever.** That says nothing about running out of memory, or about how long a call takes. `compile` can't panic either, except where it orders a theme's tokens, reports a cycle or adds up a selector's classes and states. Those are checked at run time.
 
 ## What's only tested
-- **Reading a sheet.** Random sheets are written out, with comments wherever they may stand, and read back. An unclosed comment is tried in those places too. They're also saved with each kind of line ending. Damaged ones are tried too, and so are random bytes, where a plain decoder says at which line and column they stop being UTF-8.
+- **Reading a sheet.** Random sheets are written out and read back, with comments wherever they may stand, and with one that's never closed. They're saved with each kind of line ending. Damaged ones are tried too, and so are random bytes, where a plain decoder says at which line and column they stop being UTF-8.
 - **Refusing mistakes other than cycles and bad UTF-8, and which is reported where.** Mistakes are put in random sheets, and a plain model says which to expect.
 - **What `explain` says.** Each line is compared with a plain model, as is every field of a style, on random sheets that mix themes, tokens, selector lists and inheritance. Where it says that a rule would win, that's tried in every combination of states.
 - **The C++ header,** including `needs_restyle`, threads that share a sheet, and running out of memory at each allocation. The UTF-8 of a widget's text and a property's name is checked at run time. The header throws `style::Error` if any check fails.

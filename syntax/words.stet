@@ -7,7 +7,8 @@ pub const name_bytes = ascii_set_where(c => c.is_letter() or c.is_digit() or c i
 const byte_order_mark = "\u{feff}"
 
 // Returns a sheet as an editor shows it. The scan package only ends a line or a comment at an LF,
-// and would count a byte order mark as a column.
+// and would count a byte order mark as a column. `compile` only passes valid UTF-8, so nothing is
+// lost.
 pub fn plain_text(source: [u8]) -> Text {
   source.utf8_lossy().trim_prefix(byte_order_mark).replace("\r\n", "\n").replace("\r", "\n")
 }

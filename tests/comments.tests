@@ -1,4 +1,4 @@
-// A comment isn't a space.
+// What a comment means in a selector, and what's said of one that's never closed.
 
 import /compiler/errors { CompileError }
 import /style_resolver { Sheet }
