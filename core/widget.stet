@@ -1,6 +1,13 @@
 // What the toolkit says about a widget. A *path* is a list of widgets that starts at the root and
 // ends with the one to be styled, and a widget's *depth* is its index in the path.
 
+// A mode and the axis that it's on, as in `density=compact`.
+pub data ModeName { axis: Text, name: Text }
+
+pub ModeName is Shown {
+  fn text(self) -> Text { "{@axis}={@name}" }
+}
+
 pub data Widget {
   type_name: Text,
   id: Text? = none,

@@ -4,6 +4,7 @@
 import scan { Scanner }
 import /core/selector { Selector }
 import /core/value { Value }
+import /core/widget { ModeName }
 import ./selectors { read_selector }
 import ./words { expect_mark, name_bytes, new_scanner, read_name, skip_gap }
 
@@ -13,12 +14,14 @@ pub type Term = literal(Value) | token(Text)
 pub data Setting { name: Text, term: Term, offset: Size }
 
 pub data ThemeBlock { name: Text, parent: Text?, settings: List<Setting>, offset: Size }
+pub data ModeBlock { name: ModeName, settings: List<Setting>, offset: Size }
 pub data PropertyLine { initial: Setting, is_inherited: Bool }
 pub data RuleBlock { selectors: List<Selector>, settings: List<Setting> }
 
 pub data SheetSyntax {
   tokens: List<Setting> = [],
   themes: List<ThemeBlock> = [],
+  modes: List<ModeBlock> = [],
   properties: List<PropertyLine> = [],
   rules: List<RuleBlock> = [],
 }
@@ -33,6 +36,8 @@ pub fn read_sheet(source: Str) -> SheetSyntax {
       sheet.tokens.push(read_setting(edit scanner))
     } else if scanner.eat_keyword("@theme", name_bytes) {
       sheet.themes.push(read_theme(edit scanner))
+    } else if scanner.eat_keyword("@mode", name_bytes) {
+      sheet.modes.push(read_mode(edit scanner))
     } else if scanner.eat_keyword("@property", name_bytes) {
       sheet.properties.push(PropertyLine {
         initial: read_setting(edit scanner),
@@ -44,7 +49,7 @@ pub fn read_sheet(source: Str) -> SheetSyntax {
         is_inherited: true,
       })
     } else if next == '@' {
-      fail scanner.error("expected @token, @theme, @property or @inherited")
+      fail scanner.error("expected @token, @theme, @mode, @property or @inherited")
     } else {
       sheet.rules.push(read_rule(edit scanner))
     }
@@ -66,6 +71,18 @@ fn read_theme(edit scanner: Scanner) -> ThemeBlock {
   }
 
   ThemeBlock { name, parent, settings: read_settings(edit scanner), offset }
+}
+
+fn read_mode(edit scanner: Scanner) -> ModeBlock {
+  claim if succeeds { scanner.remaining() < old scanner.remaining() }
+
+  _ = skip_gap(edit scanner)
+  offset = scanner.offset()
+  axis = read_name(edit scanner, "an axis")
+  expect_mark(edit scanner, "=")
+  _ = skip_gap(edit scanner)
+  name = ModeName { axis, name: read_name(edit scanner, "a mode's name") }
+  ModeBlock { name, settings: read_settings(edit scanner), offset }
 }
 
 fn read_rule(edit scanner: Scanner) -> RuleBlock {

@@ -5,11 +5,13 @@ test "each kind of item is read, in any order" {
     A, B > C \{ color: $ink; padding: 2px }  // A comment.
     @theme night extends dark \{ ink: #fff; }
     @token ink: /* another */ #000;
+    @mode contrast /* of text */ = high \{ ink: #111 }
     @inherited color: $ink;
     @property padding: 0;
     """)
   expect sheet.tokens.map(token => token.name) == ["ink"]
   expect sheet.themes.map(theme => (theme.name, theme.parent)) == [("night", "dark")]
+  expect sheet.modes.map(mode => ("{mode.name}", mode.settings.size)) == [("contrast=high", 1)]
   expect sheet.properties.map(line => (line.initial.name, line.is_inherited))
     == [("color", true), ("padding", false)]
   expect sheet.rules.size == 1 and sheet.rules[0].selectors.size == 2
@@ -22,6 +24,13 @@ test "a mistake is refused where it is" {
   expect read_sheet("A \{\n  color: blue;\n}") fails ParseError { line: 2, column: 10, .. }
   expect read_sheet("A \{ a: 0 b: 0 }") fails ParseError { line: 1, column: 10, .. }
   expect read_sheet("\n@tokens a: 0;") fails ParseError { line: 2, column: 1, .. }
+}
+
+test "a mode needs an axis and a name, and extends nothing" {
+  expect read_sheet("@mode wide \{}") fails ParseError { column: 12, .. }
+  expect read_sheet("@mode =wide \{}") fails ParseError { column: 7, .. }
+  expect read_sheet("@mode a= \{}") fails ParseError { column: 10, .. }
+  expect read_sheet("@mode a=b extends c \{}") fails ParseError { column: 11, .. }
 }
 
 test "a sheet that's cut off is refused" {
@@ -37,6 +46,10 @@ test "a sheet that's cut off is refused" {
     "@token a: 0 }",
     "@theme",
     "@theme a extends",
+    "@mode",
+    "@mode a",
+    "@mode a=",
+    "@mode a=b",
     "/* A \{}",
     "A \{ /* }",
   )

@@ -4,7 +4,10 @@ import random { Rng }
 import scan { ParseError }
 import /core/selector { Part, Selector, StateTest }
 import /core/value { Value }
-import /syntax/sheets { PropertyLine, RuleBlock, Setting, SheetSyntax, ThemeBlock, read_sheet }
+import /core/widget { ModeName }
+import /syntax/sheets {
+  ModeBlock, PropertyLine, RuleBlock, Setting, SheetSyntax, ThemeBlock, read_sheet,
+}
 import ./drafts { one_of }
 
 // A `//` comment is among the spaces because of its line end.
@@ -126,6 +129,14 @@ fn Writer.write_theme(edit self, values: [Value]) -> ThemeBlock {
   ThemeBlock { name, parent, settings: @write_block(values), offset }
 }
 
+fn Writer.write_mode(edit self, values: [Value]) -> ModeBlock {
+  offset = @text.size
+  axis = @write_name()
+  @add_mark("=")
+  name = ModeName { axis, name: @write_name() }
+  ModeBlock { name, settings: @write_block(values), offset }
+}
+
 fn Writer.write_sheet(edit self, values: [Value]) -> SheetSyntax {
   var sheet = SheetSyntax {}
   @allow_comments()
@@ -135,11 +146,16 @@ fn Writer.write_sheet(edit self, values: [Value]) -> SheetSyntax {
       continue
     }
 
-    keyword = one_of(edit @rng, ["@token", "@theme", "@property", "@inherited"])
+    keyword = one_of(edit @rng, ["@token", "@theme", "@mode", "@property", "@inherited"])
     @text.add(keyword)
     @add_gap()
     if keyword == "@theme" {
       sheet.themes.push(@write_theme(values))
+      continue
+    }
+
+    if keyword == "@mode" {
+      sheet.modes.push(@write_mode(values))
       continue
     }
 
