@@ -5,10 +5,12 @@ part as_written, explanations, guarantees, trails
 import graph
 import scan { LineIndex }
 import ./compiler/errors { CompileError, error_at }
+import ./compiler/modes { compile_modes }
 import ./compiler/styles { compile_styles }
 import ./compiler/tokens { Tokens, compile_tokens }
-import ./compiler/translation { has_styles, has_themes, stands_for }
+import ./compiler/translation { are_modes, has_styles, has_themes, stands_for }
 import ./core/cascade { Candidate, Cascade }
+import ./core/mode { Modes, keeps_kinds }
 import ./core/precedence { applies, is_more_specific, is_relevant, is_winner }
 import ./core/rules { Declaration }
 import ./core/stability { agree_on, differ_only_in_states, same_relevance, same_winner }
@@ -23,9 +25,10 @@ import ./syntax/sheets { PropertyLine, Setting, SheetSyntax, Term, read_sheet }
 import ./syntax/words { plain_text }
 
 // A compiled style sheet. It never changes, so several threads can resolve with it at once.
-pub type Sheet { tokens: Tokens, cascade: Cascade }
+pub type Sheet { tokens: Tokens, modes: Modes, cascade: Cascade }
   claim @tokens.theme_names.first() == "base"
   claim @tokens.themes.first() is some(base) and @cascade.has_right_kinds(base)
+  claim every mode in @modes.all { keeps_kinds(mode.declarations, @tokens.themes[0]) }
 
 // A widget's appearance. Its names are borrowed from the Sheet.
 pub data Style {
@@ -89,12 +92,14 @@ export fn Sheet.compile(source: [u8]) -> Sheet fails CompileError {
   lines = LineIndex.new(text)
   syntax = read_sheet(text) catch e { fail error_at(lines, e.offset, :syntax, e.message) }
   tokens = compile_tokens(syntax, lines)
+  modes = compile_modes(syntax.modes, tokens, lines)
   cascade = compile_styles(syntax, tokens, lines)
-  Sheet { tokens, cascade }
+  Sheet { tokens, modes, cascade }
 }
 
 spec fn Sheet.is_compiled_from(self, syntax: SheetSyntax, lines: LineIndex) -> Bool {
   has_themes(@tokens, syntax, 1 + syntax.themes.size, lines)
+    and are_modes(@modes.all, syntax.modes, @tokens.names, lines)
     and has_styles(@cascade, syntax, @tokens.names, lines)
 }
 

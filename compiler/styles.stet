@@ -101,7 +101,7 @@ fn compile_block(
   declarations
 }
 
-fn declaration_of(setting: Setting, tokens: Tokens, lines: LineIndex) -> Declaration {
+pub fn declaration_of(setting: Setting, tokens: Tokens, lines: LineIndex) -> Declaration {
   claim if succeeds { declares(result, setting, tokens.names, lines) }
 
   Declaration { expression: tokens.expression(setting, lines), line: lines.line_at(setting.offset) }

@@ -122,7 +122,7 @@ fn Tokens.kind_of(self, expression: Expression) -> ValueKind {
   @themes[0].value_of(expression).kind()
 }
 
-fn Tokens.number_of(self, name: Str, offset: Size, lines: LineIndex) -> Size {
+pub fn Tokens.number_of(self, name: Str, offset: Size, lines: LineIndex) -> Size {
   @numbers.get(name) else fail error_at(lines, offset, :unknown_name, "there's no token ${name}")
 }
 

@@ -3,13 +3,14 @@
 
 import scan { LineIndex }
 import /core/cascade { Cascade, Property }
+import /core/mode { Mode }
 import /core/rules { Declaration, Rule }
 import /core/theme { Definition, Expression }
 import /syntax/meaning {
   WrittenRule, owner, setting_named, theme_name, token_setting, written_rules,
 }
 import /syntax/selectors { selector_text }
-import /syntax/sheets { PropertyLine, Setting, SheetSyntax, Term }
+import /syntax/sheets { ModeBlock, PropertyLine, Setting, SheetSyntax, Term }
 import ./tokens { Tokens }
 
 pub spec fn stands_for(expression: Expression, term: Term, token_names: [Text]) -> Bool {
@@ -69,6 +70,35 @@ pub spec fn declares(
 ) -> Bool {
   stands_for(declaration.expression, setting.term, token_names)
     and declaration.line == lines.line_at(setting.offset)
+}
+
+// Says that there's a declaration for just those tokens that have a setting.
+pub spec fn are_token_declarations(
+  declarations: Map<Size, Declaration>,
+  settings: [Setting],
+  token_names: [Text],
+  lines: LineIndex,
+) -> Bool {
+  every token, name in token_names {
+    if setting_named(settings, name) is some(setting) {
+      declarations.get(token) is some(declaration)
+        and declares(declaration, setting, token_names, lines)
+    } else {
+      not declarations.has(token)
+    }
+  }
+}
+
+pub spec fn are_modes(
+  modes: [Mode],
+  written: [ModeBlock],
+  token_names: [Text],
+  lines: LineIndex,
+) -> Bool {
+  modes.size == written.size and every number, mode in modes {
+    mode.name == written[number].name
+      and are_token_declarations(mode.declarations, written[number].settings, token_names, lines)
+  }
 }
 
 pub spec fn are_properties(

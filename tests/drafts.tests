@@ -7,6 +7,8 @@ pub const state_names: List<Text> = ["hover", "focus"]
 const type_names: List<Text> = ["A", "B"]
 const class_names: List<Text> = ["x", "y", "A"]  // A class may be spelled like a type or an id.
 const id_names: List<Text> = ["x", "z"]
+pub const axis_names: List<Text> = ["a", "b", "m0"]
+pub const mode_names: List<Text> = ["a", "m0"]  // A mode may be spelled like an axis or a theme.
 
 // A name that starts with c is for a color, and any other is for a size.
 pub const token_names: List<Text> = ["s0", "s1", "s2", "c0", "c1"]
@@ -18,6 +20,7 @@ pub data Step { is_child: Bool, tests: List<(Text, Text)> }
 // A term is spelled as a value is printed, or else as in `$s0`. Lines are filled in by `write`.
 pub data Setting { name: Text, term: Text, line: Int = 0 }
 pub data Theme { name: Text, parent: Text?, settings: List<Setting>, line: Int = 0 }
+pub data Mode { axis: Text, name: Text, settings: List<Setting>, line: Int = 0 }
 pub data Property { initial: Setting, is_inherited: Bool }
 pub data Block { selectors: List<List<Step>>, settings: List<Setting> }
 
@@ -25,16 +28,18 @@ pub data Block { selectors: List<List<Step>>, settings: List<Setting> }
 pub data Draft {
   tokens: List<Setting>,
   themes: List<Theme>,
+  modes: List<Mode>,
   properties: List<Property>,
   blocks: List<Block>,
 }
 
-type ItemKind = token | theme | property | block
+type ItemKind = token | theme | mode | property | block
 
-// Writes the items with their four kinds mixed together, and each setting on a line of its own.
+// Writes the items with their five kinds mixed together, and each setting on a line of its own.
 pub fn Draft.write(edit self, edit rng: Rng) -> Text {
   var kinds = @tokens.map(_ => ItemKind.token)
     + @themes.map(_ => ItemKind.theme)
+    + @modes.map(_ => ItemKind.mode)
     + @properties.map(_ => ItemKind.property)
     + @blocks.map(_ => ItemKind.block)
   rng.shuffle(edit kinds)
@@ -53,6 +58,11 @@ pub fn Draft.write(edit self, edit rng: Rng) -> Text {
         theme.line = lines.size + 1
         parent = theme.parent.map(name => " extends {name}") else ""
         write_block(edit lines, "@theme {theme.name}{parent}", edit theme.settings)
+      }
+      :mode => {
+        edit mode = @modes[number]
+        mode.line = lines.size + 1
+        write_block(edit lines, "@mode {mode.axis}={mode.name}", edit mode.settings)
       }
       :block => {
         heading = @blocks[number].selectors.map(steps => spelled(steps)).join(", ")
@@ -132,6 +142,19 @@ fn random_theme(edit rng: Rng, number: Int) -> Theme {
   }
 }
 
+fn random_modes(edit rng: Rng) -> List<Mode> {
+  var modes = List<Mode>()
+  for axis in axis_names {
+    for name in some_of(edit rng, mode_names) {
+      settings = random_definitions(edit rng, some_of(edit rng, token_names))
+      modes.push(Mode { axis, name, settings })
+    }
+  }
+
+  rng.shuffle(edit modes)
+  modes
+}
+
 fn random_block(edit rng: Rng) -> Block {
   selector_count = if rng.below(4) == 0 { rng.between(2, 8) } else { 1 }
   Block {
@@ -148,6 +171,7 @@ pub fn random_draft(edit rng: Rng) -> Draft {
   Draft {
     tokens: random_definitions(edit rng, rng.sample(token_names, token_names.size)),
     themes: List.filled_by(rng.below(6), number => random_theme(edit rng, number)),
+    modes: random_modes(edit rng),
     properties: rng.sample(property_names, property_names.size).map(name => Property {
       initial: random_setting(edit rng, name, token_names),
       is_inherited: rng.below(3) > 0,

@@ -4,7 +4,8 @@ import random { Rng }
 import /compiler/errors { CompileError, Problem }
 import /style_resolver { Sheet }
 import ./drafts {
-  Draft, Setting, one_of, property_names, random_draft, random_setting, token_names,
+  Draft, Setting, axis_names, mode_names, one_of, property_names, random_draft, random_setting,
+  token_names,
 }
 import ./comparison { expect_model_style }
 import ./model { follow }
@@ -88,6 +89,15 @@ fn first_mistakes(draft: Draft) -> List<Mistake> {
     names.push(theme.name)
   }
 
+  for at, mode in draft.modes {
+    if draft.modes[..at].any(earlier => earlier.axis == mode.axis and earlier.name == mode.name) {
+      return [Mistake { problem: :duplicate_name, line: mode.line }]
+    }
+
+    in_mode = block_mistakes(draft, mode.settings, draft.tokens)
+    if not in_mode.is_empty() { return in_mode }
+  }
+
   properties = draft.properties.map(property => property.initial)
   in_properties = name_mistakes(draft, properties)
   if not in_properties.is_empty() { return in_properties }
@@ -122,7 +132,7 @@ fn disturb_one_of(edit rng: Rng, edit settings: List<Setting>, names: [Text]) {
 }
 
 fn disturb(edit rng: Rng, edit draft: Draft) {
-  part = rng.below(8)
+  part = rng.below(11)
   if part < 3 and not draft.blocks.is_empty() {
     at = rng.below(draft.blocks.size)
     disturb_one_of(edit rng, edit draft.blocks[at].settings, property_names)
@@ -137,6 +147,13 @@ fn disturb(edit rng: Rng, edit draft: Draft) {
   } else if part == 6 {
     at = rng.below(draft.properties.size)
     disturb_setting(edit rng, edit draft.properties[at].initial, property_names)
+  } else if part > 7 and not draft.modes.is_empty() {
+    at = rng.below(draft.modes.size)
+    match rng.below(6) {
+      0 => draft.modes[at].axis = one_of(edit rng, axis_names)
+      1 => draft.modes[at].name = one_of(edit rng, mode_names)
+      else => disturb_one_of(edit rng, edit draft.modes[at].settings, token_names)
+    }
   } else {
     disturb_one_of(edit rng, edit draft.tokens, token_names)
   }

@@ -1,0 +1,53 @@
+import /compiler/errors { CompileError }
+import /style_resolver { Sheet }
+
+const sample = """
+  @token blue: #1a73e8;
+  @token navy: #000080;
+  @token accent: $blue;
+  @token gap: 8px;
+  @token edge: 1px;
+  @theme dark \{ blue: #8ab4f8; navy: #ccddff; }
+  @mode density=compact \{ gap: 4px; edge: 0; }
+  @mode density=normal \{}
+  @mode contrast=high \{ accent: $navy; edge: 2px; }
+  @property background: $accent;
+  @property border: $edge;
+  @inherited spacing: 0;
+  Window \{ spacing: $gap; }
+  Button:hover \{ border: 3px; }
+  """
+
+// What's added starts on line 15.
+fn sheet_with(added: Str) -> Sheet { Sheet.compile("{sample}\n{added}") }
+
+fn mistake_in(added: Str) -> Text {
+  _ = sheet_with(added) catch e {
+    return "{e.problem.name} at {e.line}:{e.column}: {e.message}"
+  }
+
+  "none"
+}
+
+test "a mode is declared once, and only changes tokens, each once and to the same kind" {
+  expect mistake_in("@mode density=compact \{}")
+    == "duplicate_name at 15:7: there's already a mode density=compact"
+  expect mistake_in("@mode density=wide \{ gap: #fff; }")
+    == "wrong_kind at 15:22: gap has to be a size, not a color"
+  expect mistake_in("@mode density=wide \{ gutter: 1px; }")
+    == "unknown_name at 15:22: there's no token $gutter"
+  expect mistake_in("@mode density=wide \{ gap: 0; gap: 0; }")
+    == "duplicate_name at 15:30: gap is given twice"
+  expect mistake_in("@mode wide \{}") == "syntax at 15:12: expected `=`"
+}
+
+test "other axes, and themes, may use a mode's name" {
+  added = each("@mode text = compact \{}", "@mode scheme=dark \{}", "@mode base=base \{}")
+  expect sheet_with(added) succeeds
+}
+
+test "a mode's mistake comes after a theme's, and before a property's" {
+  added = "@property p: $lost;\n@mode a=b \{ lost: 0 }"
+  expect sheet_with(added) fails CompileError { line: 16, .. }
+  expect sheet_with("{added}\n@theme t \{ lost: 0 }") fails CompileError { line: 17, .. }
+}
