@@ -10,6 +10,7 @@ import ./compiler/styles { compile_styles }
 import ./compiler/tokens { Tokens, compile_tokens }
 import ./compiler/translation { are_modes, has_styles, has_themes, stands_for }
 import ./core/cascade { Candidate, Cascade }
+import ./core/loops { has_no_loop }
 import ./core/mode { Modes, keeps_kinds }
 import ./core/precedence { applies, is_more_specific, is_relevant, is_winner }
 import ./core/rules { Declaration }
@@ -29,6 +30,7 @@ pub type Sheet { tokens: Tokens, modes: Modes, cascade: Cascade }
   claim @tokens.theme_names.first() == "base"
   claim @tokens.themes.first() is some(base) and @cascade.has_right_kinds(base)
   claim every mode in @modes.all { keeps_kinds(mode.declarations, @tokens.themes[0]) }
+  claim every theme in @tokens.themes { has_no_loop(theme.definitions, @modes.all) }
 
 // A widget's appearance. Its names are borrowed from the Sheet.
 pub data Style {
@@ -71,7 +73,14 @@ pub type ResolveError = empty_path | unknown_theme(Text) | unknown_property(Text
 export fn Sheet.compile(source: [u8]) -> Sheet fails CompileError {
   // The graph package doesn't claim that the cycle it reports is a real one, and takes at most 2^30
   // tokens. The sum is of a selector's classes and states.
-  claim never panics except [Tokens.add_theme, Theme.new, graph.Graph.checked, prelude.Slice.sum]
+  claim never panics except [
+    Tokens.add_theme,
+    modes.loop_error,
+    tokens.cycle_text,
+    theme.order_tokens,
+    graph.Graph.checked,
+    prelude.Slice.sum,
+  ]
   claim terminates
   claim if succeeds { source.utf8() is not none }
   claim if succeeds and read_sheet(plain_text(source)) returns syntax {

@@ -1,13 +1,14 @@
 // Compiles a sheet's modes.
 
 import scan { LineIndex }
+import /core/loops { Loop, first_loop, has_no_loop }
 import /core/mode { Mode, Modes, keeps_kinds }
 import /core/rules { Declaration }
 import /syntax/meaning { setting_named }
 import /syntax/sheets { ModeBlock, Setting }
-import ./errors { error_at }
+import ./errors { CompileError, error_at }
 import ./styles { declaration_of }
-import ./tokens { Tokens, number_names }
+import ./tokens { Tokens, cycle_text, number_names }
 import ./translation { are_modes, are_token_declarations, declares }
 
 pub fn compile_modes(blocks: [ModeBlock], tokens: Tokens, lines: LineIndex) -> Modes {
@@ -15,6 +16,10 @@ pub fn compile_modes(blocks: [ModeBlock], tokens: Tokens, lines: LineIndex) -> M
   claim if succeeds { are_modes(result.all, blocks, tokens.names, lines) }
   claim if succeeds {
     every mode in result.all { keeps_kinds(mode.declarations, tokens.themes[0]) }
+  }
+
+  claim if succeeds {
+    every theme in tokens.themes { has_no_loop(theme.definitions, result.all) }
   }
 
   var modes = Modes.new()
@@ -26,6 +31,10 @@ pub fn compile_modes(blocks: [ModeBlock], tokens: Tokens, lines: LineIndex) -> M
     }
 
     modes.add(Mode { name: block.name, declarations: compile_mode(block.settings, tokens, lines) })
+  }
+
+  if first_loop(tokens.themes, modes.all) is some(found) {
+    fail loop_error(found, blocks, tokens, lines)
   }
 
   modes
@@ -48,4 +57,25 @@ fn compile_mode(settings: [Setting], tokens: Tokens, lines: LineIndex) -> Map<Si
   }
 
   declarations
+}
+
+// Names each mode that has one of a loop's links, and blames the last of those settings.
+fn loop_error(found: Loop, blocks: [ModeBlock], tokens: Tokens, lines: LineIndex) -> CompileError {
+  names = found.tokens.map(token => tokens.names[token])
+  var targets = Map<Text, Text>()
+  for at, name in names { targets[name] = names[(at + 1) % names.size] }
+
+  var suppliers = List<Text>(), culprit: Size? = none
+  for block in blocks {
+    link = block.settings.last_where(setting => {
+      setting.term is :token(target) and targets.get(setting.name) == target
+    }) else continue
+
+    suppliers.push("{block.name}")
+    culprit = link.offset
+  }
+
+  theme = tokens.theme_names[found.theme]
+  message = "theme {theme} has a token cycle with {suppliers.join(", ")}: {cycle_text(names)}"
+  error_at(lines, culprit else panic("a theme has no cycle of its own"), :token_cycle, message)
 }

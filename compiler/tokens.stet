@@ -218,7 +218,7 @@ fn Tokens.add_theme(
     members = Set.of(names)
     culprit = settings.first_where(setting => members.has(setting.name))
       else panic("the theme that this one extends has no cycle")
-    message = "theme {name} has a token cycle: ${names.join(" -> $")} -> ${names[0]}"
+    message = "theme {name} has a token cycle: {cycle_text(names)}"
     fail error_at(lines, culprit.offset, :token_cycle, message)
   }
 
@@ -227,3 +227,5 @@ fn Tokens.add_theme(
   @theme_names.push(name)
   @themes.push(theme)
 }
+
+pub fn cycle_text(names: [Text]) -> Text { "${names.join(" -> $")} -> ${names[0]}" }

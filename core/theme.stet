@@ -51,19 +51,7 @@ proof fn higher_limit(
 pub fn Theme.new(take definitions: List<Definition>) -> Theme fails TokenCycle {
   claim if succeeds { result.definitions == old definitions }
 
-  var references = List<(Int, Int)>()
-  for token, definition in definitions {
-    invariant every each in 0..token {
-      if definitions[each].expression is :token(target) { references.has((each, target)) }
-    }
-
-    if definition.expression is :token(target) { references.push((token, target)) }
-  }
-
-  needs = Graph.from_edges(definitions.size, references) else panic("a token is out of range")
-  order = needs.reverse_toposort() catch cycle {
-    fail TokenCycle { tokens: cycle.nodes.map(node => Size(node)) }
-  }
+  order = order_tokens(definitions, [])
 
   // The order puts each token after the one that it refers to, so no placeholder is ever read.
   var values = List.filled(definitions.size, Value.size(0))
@@ -80,6 +68,25 @@ pub fn Theme.new(take definitions: List<Definition>) -> Theme fails TokenCycle {
   }
 
   Theme { definitions, values }
+}
+
+// Lists the tokens with each after those that it refers to, by its definition or by one of the
+// further references, which go from a token to its target.
+pub fn order_tokens(definitions: [Definition], further: [(Int, Int)]) -> List<u32>
+    fails TokenCycle {
+  var references = copy further
+  for token, definition in definitions {
+    invariant every each in 0..token {
+      if definitions[each].expression is :token(target) { references.has((each, target)) }
+    }
+
+    if definition.expression is :token(target) { references.push((token, target)) }
+  }
+
+  needs = Graph.from_edges(definitions.size, references) else panic("a token is out of range")
+  needs.reverse_toposort() catch cycle {
+    fail TokenCycle { tokens: cycle.nodes.map(node => Size(node)) }
+  }
 }
 
 // This is none if the expression names a token that doesn't exist.

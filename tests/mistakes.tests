@@ -8,7 +8,7 @@ import ./drafts {
   token_names,
 }
 import ./comparison { expect_model_style }
-import ./model { follow }
+import ./model { first_looping_theme, follow, is_on_loop, links_in }
 
 data Mistake { problem: Problem, line: Int }
 
@@ -96,6 +96,13 @@ fn first_mistakes(draft: Draft) -> List<Mistake> {
 
     in_mode = block_mistakes(draft, mode.settings, draft.tokens)
     if not in_mode.is_empty() { return in_mode }
+  }
+
+  if first_looping_theme(draft) is some(theme) {
+    return draft.modes
+      .flat_map(mode => mode.settings)
+      .filter(setting => is_on_loop(links_in(draft, theme), setting))
+      .map(setting => Mistake { problem: :token_cycle, line: setting.line })
   }
 
   properties = draft.properties.map(property => property.initial)

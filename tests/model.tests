@@ -119,6 +119,33 @@ pub fn definition(draft: Draft, theme: Str, token: Str) -> (Setting, Text)? {
   definition(draft, block.parent else "base", token)
 }
 
+// Lists the settings that hold in a theme, and those of every mode.
+pub fn links_in(draft: Draft, theme: Str) -> List<Setting> {
+  draft.tokens.filter_map(token => definition(draft, theme, token.name)?.0)
+    + draft.modes.flat_map(mode => mode.settings)
+}
+
+// Returns whether some of the links lead from a setting back to its own token.
+pub fn is_on_loop(links: [Setting], setting: Setting) -> Bool {
+  var reached: List<Text> = [setting.term]
+  for _ in links {
+    for link in links {
+      if reached.has("${link.name}") { reached.push_unique(link.term) }
+    }
+  }
+
+  reached.has("${setting.name}")
+}
+
+pub fn first_looping_theme(draft: Draft) -> Text? {
+  for theme in ["base"] + draft.themes.map(each => each.name) {
+    links = links_in(draft, theme)
+    if links.any(link => is_on_loop(links, link)) { return theme }
+  }
+
+  none
+}
+
 // Each step is a token's name, a theme and a line.
 pub data Trail { steps: List<(Text, Text, Int)>, value: Text }
 

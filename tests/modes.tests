@@ -51,3 +51,25 @@ test "a mode's mistake comes after a theme's, and before a property's" {
   expect sheet_with(added) fails CompileError { line: 16, .. }
   expect sheet_with("{added}\n@theme t \{ lost: 0 }") fails CompileError { line: 17, .. }
 }
+
+test "a loop through modes is refused, at the last of their settings on it" {
+  expect mistake_in("@mode brand=plain \{ navy: $accent; }")
+    == "token_cycle at 15:21: theme base has a token cycle with contrast=high, brand=plain: $navy -> $accent -> $navy"
+  expect mistake_in("@theme dusk \{ navy: $accent; }")
+    == "token_cycle at 9:23: theme dusk has a token cycle with contrast=high: $navy -> $accent -> $navy"
+  expect mistake_in("@mode a=b \{ gap: $gap; }")
+    == "token_cycle at 15:13: theme base has a token cycle with a=b: $gap -> $gap"
+}
+
+test "a loop is refused even if no mix has it" {
+  expect mistake_in("@mode contrast=low \{ navy: $accent; }")
+    == "token_cycle at 15:22: theme base has a token cycle with contrast=high, contrast=low: $navy -> $accent -> $navy"
+}
+
+expect sheet_with("@theme flip \{ blue: $accent; accent: #000; }") succeeds
+
+test "a loop comes after any other mistake in a mode, and before a property's" {
+  added = "@property p: $lost;\n@mode a=b \{ gap: $gap }"
+  expect sheet_with(added) fails CompileError { problem: :token_cycle, line: 16, .. }
+  expect sheet_with("{added}\n@mode c=d \{ lost: 0 }") fails CompileError { line: 17, .. }
+}
