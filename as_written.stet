@@ -19,11 +19,16 @@ pub proof fn no_cycle_is_accepted(source: [u8], theme: Size, token: Size) {
   }
 }
 
-// **A path is resolved just if it has a widget, and the sheet has that widget's theme.**
+// **A path is resolved just if it has a widget, and the sheet has that widget's theme and modes.**
 pub proof fn valid_paths_are_resolved(source: [u8], path: [Widget]) {
   claim if read_sheet(plain_text(source)) returns syntax and Sheet.compile(source) returns sheet {
     sheet.can_resolve(path)
       == (path.size > 0
+        and every mode: ModeName {
+          if is_in_effect(path, mode) {
+            any block in syntax.modes { block.name == mode }
+          }
+        }
         and any theme in 0..=syntax.themes.size { is_theme_of(path, theme_name(syntax, theme)) })
   }
 }

@@ -12,8 +12,10 @@ export fn Sheet.explain(self, path: [Widget], property_name: Str) -> Text fails 
     else fail :unknown_property(property_name)
   property = style.properties[number]
 
-  var text = "{property.name} is {property.value} in theme {style.theme}\n"
-  text.add("  {origin_text(property.origin, path)}\n")
+  var text = "{property.name} is {property.value} in theme {style.theme}"
+  modes = style.modes.map(each => "{each.mode} from {widget_text(path, each.depth)}")
+  if not modes.is_empty() { text.add(" with {modes.join(", ")}") }
+  text.add("\n  {origin_text(property.origin, path)}\n")
   for step in property.origin.tokens {
     text.add("  through ${step.name}, from theme {step.theme} on line {step.line}\n")
   }

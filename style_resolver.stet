@@ -1,6 +1,6 @@
 // Compiles a style sheet, and resolves a widget's appearance from it.
 
-part as_written, explanations, guarantees, trails
+part as_written, explanations, guarantees, mixes, trails
 
 import graph
 import scan { LineIndex }
@@ -17,7 +17,9 @@ import ./core/rules { Declaration }
 import ./core/stability { agree_on, differ_only_in_states, same_relevance, same_winner }
 import ./core/theme { Expression, Theme, keeps_kind, leads_to, same_value }
 import ./core/value { Value }
-import ./core/widget { Widget, WidgetState, is_theme_of }
+import ./core/widget {
+  ModeName, Widget, WidgetState, is_in_effect, is_mode_of, is_theme_of, mode_on,
+}
 import ./syntax/meaning {
   WrittenRule, has_end, owner, setting_named, theme_name, token_setting, written_rules,
 }
@@ -32,7 +34,7 @@ pub type Sheet { tokens: Tokens, modes: Modes, cascade: Cascade }
   claim every mode in @modes.all { keeps_kinds(mode.declarations, @tokens.themes[0]) }
   claim every theme in @tokens.themes { has_no_loop(theme.definitions, @modes.all) }
 
-// A widget's appearance. Its names are borrowed from the Sheet.
+// A widget's appearance. Its names, apart from those of modes, are borrowed from the Sheet.
 pub data Style {
   theme: Str,
   // Every property of the sheet, in the order that they're declared.
@@ -40,7 +42,12 @@ pub data Style {
   // All the states that some property depends on, sorted by depth and then by name. The style
   // stays the same for as long as these do, however many others change.
   relevant_states: List<WidgetState>,
+  // In the order that the sheet declares them.
+  modes: List<ModeInEffect>,
 }
+
+// `depth` is the index in the path of the widget whose choice applies.
+pub data ModeInEffect { mode: ModeName, depth: Size }
 
 pub data ResolvedProperty {
   name: Str,
@@ -67,7 +74,11 @@ pub data MatchedRule { selector: Str, depth: Size, number: Size }
 // A token, with the theme and the line whose definition of it was used.
 pub data TokenStep { name: Str, theme: Str, line: Int }
 
-pub type ResolveError = empty_path | unknown_theme(Text) | unknown_property(Text)
+pub type ResolveError =
+  | empty_path
+  | unknown_theme(Text)
+  | unknown_property(Text)
+  | unknown_mode(ModeName)
 
 // Takes bytes and not text, so that it can say where a sheet stops being UTF-8.
 export fn Sheet.compile(source: [u8]) -> Sheet fails CompileError {
@@ -126,6 +137,9 @@ export fn Sheet.resolve(self, path: [Widget]) -> Style fails ResolveError {
 
   // **The nearest theme on the path applies.**
   claim if succeeds { is_theme_of(path, result.theme) }
+
+  // **So does the nearest mode on each axis.**
+  claim if succeeds { @are_modes_of(path, result.modes) }
 
   // **The most specific matching rule wins.**
   claim if succeeds {
@@ -186,6 +200,7 @@ export fn Sheet.resolve(self, path: [Widget]) -> Style fails ResolveError {
 
   if path.is_empty() { fail :empty_path }
   theme = @theme_for(path)
+  choices = @choices_for(path)
   candidates = @cascade.candidates(path)
   winners = @cascade.winners(path, candidates)
   states = @cascade.relevant_states(path, candidates, winners)
@@ -204,6 +219,7 @@ export fn Sheet.resolve(self, path: [Widget]) -> Style fails ResolveError {
     theme: @tokens.theme_names[theme],
     properties,
     relevant_states: in_order(union_of(states)),
+    modes: @modes_in_effect(choices),
   }
 }
 
@@ -228,7 +244,9 @@ fn union_of(sets: [Set<WidgetState>]) -> Set<WidgetState> {
 }
 
 spec fn Sheet.can_resolve(self, path: [Widget]) -> Bool {
-  path.size > 0 and any name in @tokens.theme_names { is_theme_of(path, name) }
+  path.size > 0
+    and @has_modes_of(path)
+    and any name in @tokens.theme_names { is_theme_of(path, name) }
 }
 
 // Says that the origin names the rule that has to win, and that each state that could unseat that

@@ -12,6 +12,7 @@ pub spec fn differ_only_in_states(a: [Widget], b: [Widget]) -> Bool {
       and a[depth].id == b[depth].id
       and a[depth].classes == b[depth].classes
       and a[depth].theme == b[depth].theme
+      and a[depth].modes == b[depth].modes
   }
 }
 

@@ -16,6 +16,9 @@ pub data Widget {
   states: List<Text> = [],
   // The theme for this widget and those inside it. Without one, it has its parent's.
   theme: Text? = none,
+  // The modes for this widget and those inside it. On any other axis, it has its parent's. If an
+  // axis comes twice, the later mode counts.
+  modes: List<ModeName> = [],
 }
 
 // Says that this is the last theme that the path names, or that it names none and this is the base.
@@ -24,6 +27,22 @@ pub spec fn is_theme_of(path: [Widget], name: Str) -> Bool {
     path[depth].theme == name
       and every nearer in depth + 1..path.size { path[nearer].theme is none }
   }
+}
+
+// Says that this is the last mode that the path names on its axis, and that the widget at `depth`
+// names it.
+pub spec fn is_mode_of(path: [Widget], mode: ModeName, depth: Int) -> Bool {
+  0 <= depth < path.size
+    and mode_on(path[depth].modes, mode.axis) == mode
+    and every nearer in depth + 1..path.size { mode_on(path[nearer].modes, mode.axis) is none }
+}
+
+pub spec fn mode_on(modes: [ModeName], axis: Str) -> ModeName? {
+  modes.last_where(mode => mode.axis == axis)
+}
+
+pub spec fn is_in_effect(path: [Widget], mode: ModeName) -> Bool {
+  any depth in 0..path.size { is_mode_of(path, mode, depth) }
 }
 
 // A state of the widget at some depth, whether it's on or off.

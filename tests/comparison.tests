@@ -26,6 +26,8 @@ pub fn expect_model_style(draft: Draft, sheet: Sheet, path: [Widget]) {
   style = sheet.resolve(path)
   answers = draft.properties.map(property => model.answer(draft, path, property))
   expect style.theme == model.theme_of(path)
+  expect style.modes.map(each => (each.mode.axis, each.mode.name, Int(each.depth)))
+    == model.modes_of(draft, path).map(((mode, depth)) => (mode.axis, mode.name, depth))
   expect style.properties.map(property => answer_of(property)) == answers
   expect pairs_of(style.relevant_states)
     == Set.of(answers.flat_map(answer => answer.states)).keys().sorted()

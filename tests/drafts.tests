@@ -1,7 +1,7 @@
 // Random sheets and paths. They have few names, so that rules and themes often compete.
 
 import random { Rng }
-import /core/widget { Widget }
+import /core/widget { ModeName, Widget }
 
 pub const state_names: List<Text> = ["hover", "focus"]
 const type_names: List<Text> = ["A", "B"]
@@ -180,14 +180,16 @@ pub fn random_draft(edit rng: Rng) -> Draft {
   }
 }
 
-// Returns a path on which any widget may name one of the draft's themes.
+// Returns a path on which any widget may name one of the draft's themes, and some of its modes.
 pub fn Draft.random_path(self, edit rng: Rng, max_size: Int) -> List<Widget> {
   themes = @themes.map(theme => theme.name) + ["base"]
+  modes = @modes.map(mode => ModeName { axis: mode.axis, name: mode.name })
   List.filled_by(1 + rng.below(max_size), _ => Widget {
     type_name: one_of(edit rng, type_names),
     id: if rng.below(2) == 0 { one_of(edit rng, id_names) } else { none },
     classes: some_of(edit rng, class_names),
     states: some_of(edit rng, state_names),
     theme: if rng.below(3) == 0 { one_of(edit rng, themes) } else { none },
+    modes: rng.sample(modes, min(modes.size, max(0, rng.between(-3, 3)))),
   })
 }

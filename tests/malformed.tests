@@ -5,6 +5,7 @@ import /style_resolver { Sheet }
 const sample = """
   @token ink: #000; @token text: $ink; @token gap: 1.5px;  // Tökens.
   @theme dark \{ ink: #fff8; } @theme night extends dark \{ gap: 0 }
+  @mode d=compact \{ gap: 1px } @mode c = high \{ text: $ink; }
   @inherited color: $text; /* and */ @property padding: $gap;
   A#b.c:d > *:!e B, .c \{ color: $ink; padding: -2px }
   """
@@ -16,7 +17,8 @@ fn use_sheet(source: Str, path: [Widget]) {
   }
 
   style = sheet.resolve(path) catch _ {
-    expect path.is_empty() or path.any(widget => widget.theme is not none)
+    expect path.is_empty()
+      or path.any(widget => widget.theme is not none or not widget.modes.is_empty())
     return
   }
 

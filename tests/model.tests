@@ -2,7 +2,7 @@
 // by names, and looks everything up in the draft each time.
 
 import /core/widget { Widget }
-import ./drafts { Draft, Property, Setting, Step }
+import ./drafts { Draft, Mode, Property, Setting, Step }
 
 fn passes(test: (Text, Text), widget: Widget) -> Bool {
   (sigil, name) = test
@@ -106,6 +106,25 @@ pub fn theme_of(path: [Widget]) -> Text {
   }
 
   theme
+}
+
+// Lists the modes in effect in the draft's order, each with the depth of the widget that names it.
+pub fn modes_of(draft: Draft, path: [Widget]) -> List<(Mode, Int)> {
+  var found = List<(Mode, Int)>()
+  for mode in draft.modes {
+    var depth: Int? = none
+    for at, widget in path {
+      for named in widget.modes {
+        if named.axis == mode.axis {
+          depth = if named.name == mode.name { at } else { none }
+        }
+      }
+    }
+
+    if depth is some(at) { found.push((mode, at)) }
+  }
+
+  found
 }
 
 // Returns what a token is in a theme, and the name of the theme that says so.
@@ -220,6 +239,12 @@ fn label(path: [Widget], depth: Int) -> Text { "{path[depth].type_name}[{depth}]
 pub fn explanation(draft: Draft, path: [Widget], property: Property) -> Text {
   found = answer(draft, path, property)
   var lines: List<Text> = ["{found.name} is {found.trail.value} in theme {theme_of(path)}"]
+  for at, (mode, depth) in modes_of(draft, path) {
+    lines[0].add(
+      "{if at == 0 { " with" } else { "," }} {mode.axis}={mode.name} from {label(path, depth)}"
+    )
+  }
+
   if found.rule is some((selector, depth, _)) {
     is_own = depth == path.size - 1
     start = if is_own { "" } else { "inherited from {label(path, depth)}, where it's " }

@@ -1,5 +1,7 @@
 import /compiler/errors { CompileError }
+import /core/widget { ModeName }
 import /style_resolver { Sheet }
+import ./helpers { path_of }
 
 const sample = """
   @token blue: #1a73e8;
@@ -72,4 +74,44 @@ test "a loop comes after any other mistake in a mode, and before a property's" {
   added = "@property p: $lost;\n@mode a=b \{ gap: $gap }"
   expect sheet_with(added) fails CompileError { problem: :token_cycle, line: 16, .. }
   expect sheet_with("{added}\n@mode c=d \{ lost: 0 }") fails CompileError { line: 17, .. }
+}
+
+fn modes_listed(widgets: Str) -> Text {
+  sheet = sheet_with("")
+  sheet.resolve(path_of(widgets)).modes.map(each => "{each.depth}:{each.mode}").join(" ")
+}
+
+test "a style lists the nearest mode on each axis, in the sheet's order" {
+  expect modes_listed("Window@dark") == ""
+  expect modes_listed("Window@dark Toolbar+density=compact Button") == "1:density=compact"
+  expect modes_listed("Window+contrast=high Dialog@dark Button") == "0:contrast=high"
+  expect modes_listed("Window+contrast=high Toolbar+density=compact Button")
+    == "1:density=compact 0:contrast=high"
+  expect modes_listed("Window+density=compact Toolbar+contrast=high Button")
+    == "0:density=compact 1:contrast=high"
+  expect modes_listed("Window Toolbar Button+contrast=high+density=compact")
+    == "2:density=compact 2:contrast=high"
+  expect modes_listed("Window+density=compact+contrast=high Panel+density=normal Button")
+    == "1:density=normal 0:contrast=high"
+}
+
+test "only a mode that's in effect has to exist, and an unknown theme is reported first" {
+  expect modes_listed("Window+density=tiny Button") fails :unknown_mode(ModeName {
+    axis: "density",
+    name: "tiny",
+  })
+
+  expect modes_listed("Button+motion=off") fails :unknown_mode(ModeName {
+    axis: "motion",
+    name: "off",
+  })
+
+  expect modes_listed("Button+contrast=compact") fails :unknown_mode(_)
+  expect modes_listed("Window+b=x+a=x Button+a=y+b=y") fails :unknown_mode(ModeName {
+    axis: "b",
+    name: "y",
+  })
+
+  expect modes_listed("Window+density=tiny Button+density=compact") == "1:density=compact"
+  expect modes_listed("Window+density=tiny Button@drak") fails :unknown_theme("drak")
 }

@@ -126,7 +126,8 @@ static void any_name_is_blamed_on_utf8_just_if_it_is_invalid() {
     EXPECT(throws_a_plain_utf8_error([&] { sheet.explain({{"A"}}, name); }) == is_invalid);
 
     const style::Path widgets = {
-        {name}, {"A", name}, {"A", "", {"a", name}}, {"A", "", {}, {"a", name}}, {"A", "", {}, {}, name}};
+        {name}, {"A", name}, {"A", "", {"a", name}}, {"A", "", {}, {"a", name}}, {"A", "", {}, {}, name},
+        {"A", "", {}, {}, "", {{name, "a"}}}, {"A", "", {}, {}, "", {{"a", name}}}};
     for (const style::Widget &widget : widgets) {
       style::Path path(3, {"A", "", {}, {}, "base"});
       path[i % 3] = widget;

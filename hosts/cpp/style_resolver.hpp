@@ -4,6 +4,7 @@
 
 #include <algorithm>
 #include <cstdint>
+#include <map>
 #include <memory>
 #include <new>
 #include <optional>
@@ -27,6 +28,9 @@ struct Widget {
   std::vector<std::string> classes = {};
   std::vector<std::string> states = {};  // The ones that are on.
   std::string theme = {};                // Empty if it has its parent's.
+  // A mode for each of some axes, as in {{"density", "compact"}}. On an axis that's left out, or
+  // whose mode is empty, it has its parent's.
+  std::map<std::string, std::string> modes = {};
 };
 
 // A widget's ancestors from the root down, and then the widget. A depth is an index in this.
@@ -42,6 +46,7 @@ struct Color {
 };
 
 struct WidgetState { std::size_t depth; std::string state; };
+struct ModeInEffect { std::string axis, name; std::size_t depth; };  // The widget at `depth` chose it.
 struct MatchedRule { std::string selector; std::size_t depth; };
 struct TokenStep { std::string name, theme; std::int64_t line; };
 
@@ -66,6 +71,7 @@ struct Style {
   std::string theme;
   std::vector<Property> properties;  // In the order that the sheet declares them.
   std::vector<WidgetState> relevant_states;
+  std::vector<ModeInEffect> modes = {};  // In the order that the sheet declares them.
 
   // Throws std::out_of_range if the sheet has no such property.
   const Property &at(std::string_view name) const {
@@ -143,13 +149,17 @@ template <class Text> std::string to_string(const Text &text) { return {text.dat
 class LentPath {
  public:
   explicit LentPath(const Path &path) {
-    std::size_t name_count = 0;
-    for (const Widget &widget : path) name_count += widget.classes.size() + widget.states.size();
-    names_.reserve(name_count);  // The widgets point into this, so it must never move.
+    std::size_t name_count = 0, mode_count = 0;
+    for (const Widget &widget : path) {
+      name_count += widget.classes.size() + widget.states.size();
+      mode_count += widget.modes.size();
+    }
+    names_.reserve(name_count);  // The widgets point into these two, so they must never move.
+    modes_.reserve(mode_count);
     widgets_.reserve(path.size());
     for (const Widget &widget : path) {
       widgets_.push_back({lend(widget.type), lend_unless_empty(widget.id), lend(widget.classes),
-                          lend(widget.states), lend_unless_empty(widget.theme)});
+                          lend(widget.states), lend_unless_empty(widget.theme), lend(widget.modes)});
     }
   }
   LentPath(const LentPath &) = delete;
@@ -169,7 +179,16 @@ class LentPath {
     return {names_.data() + start, names.size(), 0};
   }
 
+  style_resolver_ModeNameList lend(const std::map<std::string, std::string> &modes) {
+    std::size_t start = modes_.size();
+    for (const auto &[axis, name] : modes) {
+      if (!name.empty()) modes_.push_back({lend(axis), lend(name)});
+    }
+    return {modes_.data() + start, modes_.size() - start, 0};
+  }
+
   std::vector<style_resolver_Text> names_;
+  std::vector<style_resolver_ModeName> modes_;
   std::vector<style_resolver_Widget> widgets_;
 };
 
@@ -182,6 +201,10 @@ template <class List, class Convert> auto convert_each(const List &list, Convert
 
 inline WidgetState to_state(const style_resolver_WidgetState &state) {
   return {std::size_t(state.depth), to_string(state.state)};
+}
+
+inline ModeInEffect to_mode_in_effect(const style_resolver_ModeInEffect &each) {
+  return {to_string(each.mode.axis), to_string(each.mode.name), std::size_t(each.depth)};
 }
 
 inline TokenStep to_step(const style_resolver_TokenStep &step) {
@@ -210,6 +233,10 @@ inline Property to_property(const style_resolver_ResolvedProperty &property) {
   if (error.kind == style_resolver_ResolveError_empty_path) throw ResolveError("the path is empty");
   if (error.kind == style_resolver_ResolveError_unknown_theme) {
     throw ResolveError("there's no theme " + to_string(error.unknown_theme));
+  }
+  if (error.kind == style_resolver_ResolveError_unknown_mode) {
+    const style_resolver_ModeName &mode = error.unknown_mode;
+    throw ResolveError("there's no mode " + to_string(mode.axis) + "=" + to_string(mode.name));
   }
   throw ResolveError("there's no property " + to_string(error.unknown_property));
 }
@@ -242,14 +269,15 @@ class Sheet {
   Sheet &operator=(const Sheet &) = default;
 
   // Resolves the last widget of the path. Throws ResolveError if the path is empty, or if the sheet
-  // doesn't have the widget's theme.
+  // doesn't have the widget's theme or one of its modes.
   Style resolve(const Path &path) const {
     detail::LentPath lent(path);
     detail::Heap heap;
     auto made = heap.attempt([&] { return style_resolver_Sheet_resolve(handle(), lent.slice()); });
     if (made.kind == style_resolver_StyleOrResolveError_failed) detail::throw_error(made.failed);
     return {detail::to_string(made.ok.theme), detail::convert_each(made.ok.properties, detail::to_property),
-            detail::convert_each(made.ok.relevant_states, detail::to_state)};
+            detail::convert_each(made.ok.relevant_states, detail::to_state),
+            detail::convert_each(made.ok.modes, detail::to_mode_in_effect)};
   }
 
   // Says why a property has its value, in a few lines that are meant for people. Throws

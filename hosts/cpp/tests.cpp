@@ -9,6 +9,8 @@ static const char source[] = R"(@token ink: #010203; @token text: $ink;
 @inherited color: #000; @property padding: -1.125px;
 Dialog#save.modal.wide:active { color: $text; }
 Button:hover { padding: 2px; }
+@mode density=compact {}
+@mode contrast=high { ink: #000; }
 )";
 
 static const style::Path path = {
@@ -33,6 +35,20 @@ static void every_field_crosses_and_outlives_the_sheet() {
   EXPECT(style.needs_restyle(1, "active") && style.needs_restyle(2, "hover"));
   EXPECT(!style.needs_restyle(1, "hover") && !style.needs_restyle(1, "focus"));
   EXPECT(thrown<std::out_of_range>([&] { style.at("margin"); }));
+}
+
+static void modes_cross_and_outlive_the_sheet() {
+  style::Path own = path;
+  own[0].modes = {{"contrast", "high"}, {"density", "tiny"}};
+  own[2].modes = {{"contrast", ""}, {"density", "compact"}};
+  style::Style style = style::Sheet(source).resolve(own);
+  EXPECT(style.theme == "dark" && style.modes.size() == 2);
+  EXPECT(style.modes[0].axis == "density" && style.modes[0].name == "compact" && style.modes[0].depth == 2);
+  EXPECT(style.modes[1].axis == "contrast" && style.modes[1].name == "high" && style.modes[1].depth == 0);
+
+  own.pop_back();
+  auto error = thrown<style::ResolveError>([&] { style::Sheet(source).resolve(own); });
+  EXPECT(error && error->what() == std::string("there's no mode density=tiny"));
 }
 
 static void a_refused_sheet_throws() {
@@ -72,6 +88,7 @@ static void threads_share_a_sheet() {
 
 int main() {
   every_field_crosses_and_outlives_the_sheet();
+  modes_cross_and_outlive_the_sheet();
   a_refused_sheet_throws();
   a_refused_path_throws_and_leaves_the_sheet_usable();
   threads_share_a_sheet();
