@@ -56,21 +56,20 @@ pub proof fn style_is_as_written(source: [u8], path: [Widget]) {
       and Sheet.compile(source) returns sheet
       and sheet.resolve(path) returns style {
     lines = LineIndex.new(plain_text(source))
-    theme = sheet.theme_for(path)
+    mix = sheet.mix_for(path)
+    theme = mix.theme
     prove sheet.is_compiled_from(syntax, lines)
     prove theme < sheet.tokens.themes.size
     prove every property, resolved in style.properties {
       sheet.is_decided(path, property, resolved)
     }
 
-    prove every property, resolved in style.properties {
-      sheet.is_traced(theme, property, resolved)
-    }
+    prove every property, resolved in style.properties { sheet.is_traced(mix, property, resolved) }
 
     prove every property, resolved in style.properties {
       is_right_property(syntax, lines, path, theme, syntax.properties[property], resolved)
     } by {
-      property_is_as_written(sheet, syntax, lines, path, theme, property, resolved)
+      property_is_as_written(sheet, syntax, lines, path, mix, property, resolved)
     }
   }
 }
@@ -104,7 +103,7 @@ spec fn is_right_property(
     and is_right_rule(rules, path, property, origin.rule)
     and setting_of(rules, property, origin.rule) is some(setting)
     and origin.line == lines.line_at(setting.offset)
-    and is_right_trail(syntax, lines, theme, setting.term, origin.tokens, resolved.value)
+    and is_right_trail(syntax, lines, path, theme, setting.term, origin.tokens, resolved.value)
 }
 
 // Says that the named rule applies, and beats every other that does. So if none is named, none
@@ -142,11 +141,12 @@ spec fn setting_of(rules: [WrittenRule], property: PropertyLine, named: MatchedR
   setting_named((try rules.get(winner.number)).settings, property.initial.name)
 }
 
-// Says that the steps are the tokens from a term to its value, each with the theme and the line
-// that define it.
+// Says that the steps are the tokens from a term to its value, each with the mode or the theme that
+// defines it, and the line.
 spec fn is_right_trail(
   syntax: SheetSyntax,
   lines: LineIndex,
+  path: [Widget],
   theme: Int,
   term: Term,
   steps: [TokenStep],
@@ -157,10 +157,23 @@ spec fn is_right_trail(
   step = steps.first() else return term is :literal(written) and written == value
   term is :token(name)
     and step.name == name
-    and step.theme == theme_name(syntax, owner(syntax, theme, name))
-    and token_setting(syntax, theme, name) is some(setting)
+    and has_right_source(syntax, path, theme, step)
+    and setting_in_effect(syntax, path, theme, name) is some(setting)
     and step.line == lines.line_at(setting.offset)
-    and is_right_trail(syntax, lines, theme, setting.term, steps[1..], value)
+    and is_right_trail(syntax, lines, path, theme, setting.term, steps[1..], value)
+}
+
+spec fn has_right_source(syntax: SheetSyntax, path: [Widget], theme: Int, step: TokenStep) -> Bool {
+  if mode_owner(syntax, path, step.name) is some(mode) {
+    step.mode == syntax.modes[mode].name and step.theme == ""
+  } else {
+    step.mode is none and step.theme == theme_name(syntax, owner(syntax, theme, step.name))
+  }
+}
+
+spec fn setting_in_effect(syntax: SheetSyntax, path: [Widget], theme: Int, token: Str) -> Setting? {
+  mode = mode_owner(syntax, path, token) else return token_setting(syntax, theme, token)
+  setting_named(syntax.modes[mode].settings, token)
 }
 
 proof fn property_is_as_written(
@@ -168,13 +181,13 @@ proof fn property_is_as_written(
   syntax: SheetSyntax,
   lines: LineIndex,
   path: [Widget],
-  theme: Size,
+  mix: Mix,
   property: Size,
   resolved: ResolvedProperty,
 ) {
-  require sheet.is_compiled_from(syntax, lines) and theme < sheet.tokens.themes.size
-  require sheet.is_decided(path, property, resolved) and sheet.is_traced(theme, property, resolved)
-  claim is_right_property(syntax, lines, path, theme, syntax.properties[property], resolved)
+  require sheet.is_compiled_from(syntax, lines) and sheet.is_mix_of(path, mix)
+  require sheet.is_decided(path, property, resolved) and sheet.is_traced(mix, property, resolved)
+  claim is_right_property(syntax, lines, path, mix.theme, syntax.properties[property], resolved)
 
   rules = written_rules(syntax.rules)
   written = syntax.properties[property]
@@ -188,33 +201,34 @@ proof fn property_is_as_written(
   if setting_of(rules, written, resolved.origin.rule) is some(setting)
       and sheet.declaration_of(property, resolved.origin) is some(declaration) {
     trail_is_as_written(
-      sheet.tokens, syntax, lines, theme, declaration.expression, setting.term,
-      resolved.origin.tokens, resolved.value,
+      sheet, syntax, lines, path, mix, declaration.expression, setting.term, resolved.origin.tokens,
+      resolved.value,
     )
   }
 }
 
 proof fn trail_is_as_written(
-  tokens: Tokens,
+  sheet: Sheet,
   syntax: SheetSyntax,
   lines: LineIndex,
-  theme: Size,
+  path: [Widget],
+  mix: Mix,
   start: Expression,
   term: Term,
   steps: [TokenStep],
   value: Value,
 ) {
   decreases steps.size
-  require has_themes(tokens, syntax, 1 + syntax.themes.size, lines)
-    and stands_for(start, term, tokens.names)
-  require is_trail(tokens, theme, start, steps, :literal(value))
-  claim is_right_trail(syntax, lines, theme, term, steps, value)
+  require sheet.is_compiled_from(syntax, lines) and sheet.is_mix_of(path, mix)
+  require stands_for(start, term, sheet.tokens.names)
+  require sheet.is_trail(mix, start, steps, :literal(value))
+  claim is_right_trail(syntax, lines, path, mix.theme, term, steps, value)
 
   if steps.size > 0
       and start is :token(token)
-      and token_setting(syntax, theme, tokens.names[token]) is some(setting) {
-    next = tokens.themes[theme].definitions[token].expression
-    trail_is_as_written(tokens, syntax, lines, theme, next, setting.term, steps[1..], value)
+      and sheet.meaning(mix, token) is some(next)
+      and setting_in_effect(syntax, path, mix.theme, sheet.tokens.names[token]) is some(setting) {
+    trail_is_as_written(sheet, syntax, lines, path, mix, next, setting.term, steps[1..], value)
   }
 }
 

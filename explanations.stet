@@ -17,7 +17,8 @@ export fn Sheet.explain(self, path: [Widget], property_name: Str) -> Text fails 
   if not modes.is_empty() { text.add(" with {modes.join(", ")}") }
   text.add("\n  {origin_text(property.origin, path)}\n")
   for step in property.origin.tokens {
-    text.add("  through ${step.name}, from theme {step.theme} on line {step.line}\n")
+    source = if step.mode is some(mode) { "mode {mode}" } else { "theme {step.theme}" }
+    text.add("  through ${step.name}, from {source} on line {step.line}\n")
   }
 
   for line in @rival_lines(path, number) { text.add("  {line}\n") }

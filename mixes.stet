@@ -1,4 +1,4 @@
-// Finds the modes that are in effect for a widget.
+// Finds the theme and the modes that are in effect for a widget.
 
 part of style_resolver
 
@@ -6,6 +6,30 @@ part of style_resolver
 data Choice { number: Size, depth: Size }
 
 Choice is Ordered
+
+// A theme's number, and the modes that go with it, in the sheet's order.
+data Mix { theme: Size, choices: List<Choice> }
+
+fn Sheet.mix_for(self, path: [Widget]) -> Mix fails ResolveError {
+  theme = @theme_for(path)
+  Mix { theme, choices: @choices_for(path) }
+}
+
+spec fn Sheet.has_mix(self, mix: Mix) -> Bool {
+  mix.theme < @tokens.themes.size
+    and every choice in mix.choices { choice.number < @modes.all.size }
+}
+
+spec fn Sheet.is_mix_of(self, path: [Widget], mix: Mix) -> Bool {
+  @has_mix(mix) and @are_choices_of(path, mix.choices)
+}
+
+spec fn Sheet.are_choices_of(self, path: [Widget], choices: [Choice]) -> Bool {
+  choices.strictly_sorted((a, b) => a.number < b.number) and every choice: Choice {
+    choices.has(choice)
+      == (@modes.all.get(choice.number) is some(mode) and is_mode_of(path, mode.name, choice.depth))
+  }
+}
 
 fn Sheet.choices_for(self, path: [Widget]) -> List<Choice> fails ResolveError {
   var choices = List<Choice>()

@@ -10,18 +10,18 @@ import ./compiler/styles { compile_styles }
 import ./compiler/tokens { Tokens, compile_tokens }
 import ./compiler/translation { are_modes, has_styles, has_themes, stands_for }
 import ./core/cascade { Candidate, Cascade }
-import ./core/loops { has_no_loop }
+import ./core/loops { always_ends, has_no_loop }
 import ./core/mode { Modes, keeps_kinds }
 import ./core/precedence { applies, is_more_specific, is_relevant, is_winner }
 import ./core/rules { Declaration }
 import ./core/stability { agree_on, differ_only_in_states, same_relevance, same_winner }
-import ./core/theme { Expression, Theme, keeps_kind, leads_to, same_value }
+import ./core/theme { Expression, Theme, leads_to, same_value }
 import ./core/value { Value }
 import ./core/widget {
   ModeName, Widget, WidgetState, is_in_effect, is_mode_of, is_theme_of, mode_on,
 }
 import ./syntax/meaning {
-  WrittenRule, has_end, owner, setting_named, theme_name, token_setting, written_rules,
+  WrittenRule, has_end, mode_owner, owner, setting_named, theme_name, token_setting, written_rules,
 }
 import ./syntax/selectors { selector_text }
 import ./syntax/sheets { PropertyLine, Setting, SheetSyntax, Term, read_sheet }
@@ -71,8 +71,9 @@ pub data Origin {
 // one, the value was inherited. `number` counts the sheet's selectors from 0.
 pub data MatchedRule { selector: Str, depth: Size, number: Size }
 
-// A token, with the theme and the line whose definition of it was used.
-pub data TokenStep { name: Str, theme: Str, line: Int }
+// A token, with the theme or the mode whose setting of it was used, and that setting's line. If
+// there's a mode, `theme` is empty.
+pub data TokenStep { name: Str, theme: Str, line: Int, mode: ModeName? = none }
 
 pub type ResolveError =
   | empty_path
@@ -154,19 +155,20 @@ export fn Sheet.resolve(self, path: [Widget]) -> Style fails ResolveError {
       resolved = result.properties[property]
       winner = @winner_of(resolved.origin)
       declaration = @cascade.declaration(property, winner)
+      trail = @follow(declaration.expression, @mix_for(path))
       resolved.name == @cascade.properties[property].name
-        and resolved.value == @tokens.themes[@theme_for(path)].value_of(declaration.expression)
-        and resolved.origin == @origin(declaration, winner, @theme_for(path))
+        and resolved.value == trail.value
+        and resolved.origin == @origin(declaration, winner, trail.steps)
+        and (not result.modes.is_empty()
+          or resolved.value == @tokens.themes[@theme_for(path)].value_of(declaration.expression))
     }
   }
 
   claim if succeeds {
-    every property, resolved in result.properties {
-      @is_traced(@theme_for(path), property, resolved)
-    }
+    every property, resolved in result.properties { @is_traced(@mix_for(path), property, resolved) }
   }
 
-  // **A property keeps the kind that it's declared with,** whatever the rule and the theme.
+  // **A property keeps the kind that it's declared with,** whatever the rule, theme and modes.
   claim if succeeds {
     every property, resolved in result.properties {
       @tokens.themes[0].can_replace(
@@ -199,27 +201,26 @@ export fn Sheet.resolve(self, path: [Widget]) -> Style fails ResolveError {
   }
 
   if path.is_empty() { fail :empty_path }
-  theme = @theme_for(path)
-  choices = @choices_for(path)
+  mix = @mix_for(path)
   candidates = @cascade.candidates(path)
   winners = @cascade.winners(path, candidates)
   states = @cascade.relevant_states(path, candidates, winners)
   properties = List.filled_by(winners.size, property => {
     declaration = @cascade.declaration(property, winners[property])
-    proof keeps_kind(@tokens.themes[0], @tokens.themes[theme], declaration.expression)
+    Trail { steps, value } = @follow(declaration.expression, mix)
     ResolvedProperty {
       name: @cascade.properties[property].name,
-      value: @tokens.themes[theme].value_of(declaration.expression),
-      origin: @origin(declaration, winners[property], theme),
+      value,
+      origin: @origin(declaration, winners[property], steps),
       depends_on: in_order(states[property]),
     }
   })
 
   Style {
-    theme: @tokens.theme_names[theme],
+    theme: @tokens.theme_names[mix.theme],
     properties,
     relevant_states: in_order(union_of(states)),
-    modes: @modes_in_effect(choices),
+    modes: @modes_in_effect(mix.choices),
   }
 }
 
@@ -259,7 +260,7 @@ spec fn Sheet.is_decided(self, path: [Widget], property: Int, resolved: Resolved
 }
 
 // Says that the origin describes a declaration, and the way from there to the value.
-spec fn Sheet.is_traced(self, theme: Int, property: Int, resolved: ResolvedProperty) -> Bool {
+spec fn Sheet.is_traced(self, mix: Mix, property: Int, resolved: ResolvedProperty) -> Bool {
   origin = resolved.origin
   @cascade.properties.get(property)?.name == resolved.name
     and (origin.rule is none
@@ -267,7 +268,7 @@ spec fn Sheet.is_traced(self, theme: Int, property: Int, resolved: ResolvedPrope
         and @cascade.rules.all.get(rule.number)?.selector_text == rule.selector))
     and @declaration_of(property, origin) is some(declaration)
     and origin.line == declaration.line
-    and is_trail(@tokens, theme, declaration.expression, origin.tokens, :literal(resolved.value))
+    and @is_trail(mix, declaration.expression, origin.tokens, :literal(resolved.value))
 }
 
 spec fn Sheet.declaration_of(self, property: Int, origin: Origin) -> Declaration? {
@@ -282,10 +283,12 @@ spec fn Sheet.winner_of(self, origin: Origin) -> Candidate? {
   Candidate { depth: matched.depth, specificity: rule.specificity, rule: matched.number }
 }
 
-fn Sheet.origin(self, declaration: Declaration, winner: Candidate?, theme: Size) -> Origin {
-  from self
-  proved require @tokens.themes.get(theme) is some(each)
-    and each.lookup(declaration.expression) is not none
+fn Sheet.origin(
+  self,
+  declaration: Declaration,
+  winner: Candidate?,
+  take tokens: List<TokenStep>,
+) -> Origin {
   claim result.line == declaration.line and (result.rule is none) == (winner is none)
   claim if winner is some(best) and result.rule is some(rule) {
     rule.depth == best.depth
@@ -293,12 +296,12 @@ fn Sheet.origin(self, declaration: Declaration, winner: Candidate?, theme: Size)
       and rule.selector == @cascade.rules.all[best.rule].selector_text
   }
 
-  claim @leads_to_value(declaration.expression, theme, result.tokens)
+  claim result.tokens == old tokens
 
   Origin {
     rule: if winner is some(candidate) { @matched_rule(candidate) } else { none },
     line: declaration.line,
-    tokens: @token_steps(declaration.expression, theme),
+    tokens,
   }
 }
 

@@ -1,50 +1,101 @@
-// Lists the tokens that lead from a declaration to its value.
+// Follows the tokens that lead from a declaration to its value.
 
 part of style_resolver
 
-fn Sheet.token_steps(self, start: Expression, theme: Size) -> List<TokenStep> {
-  proved require @tokens.themes.get(theme) is some(each) and each.lookup(start) is not none
-  claim @leads_to_value(start, theme, result)
+data Trail { steps: List<TokenStep>, value: Value }
+
+// What a token is in some mix, and where that was written.
+data Link { step: TokenStep, expression: Expression }
+
+fn Sheet.follow(self, start: Expression, mix: Mix) -> Trail {
+  from self
+  proved require @has_mix(mix) and @tokens.themes[0].lookup(start) is not none
+  claim @is_trail(mix, start, result.steps, :literal(result.value))
+  claim @tokens.themes[0].can_replace(:literal(result.value), start)
+  claim if mix.choices.is_empty() { result.value == @tokens.themes[mix.theme].lookup(start) }
   claim terminates
 
-  definitions = @tokens.themes[theme].definitions
-  spec value = @tokens.themes[theme].lookup(start)
+  spec theme = @tokens.themes[mix.theme]
   var steps = List<TokenStep>(), expression = start
-  while expression is :token(token) {
-    // The steps so far lead here, and the value is still the same one, with fewer tokens to go.
-    invariant is_trail(@tokens, theme, start, steps, expression)
-    invariant @tokens.themes[theme].lookup(expression) == value
-    invariant if expression is :token(next) and value is some(end) {
-      leads_to(definitions, next, end, definitions.size - steps.size)
+  loop {
+    // The steps so far lead here, and the kind is still the same one, with fewer tokens to go.
+    invariant @is_trail(mix, start, steps, expression)
+    invariant @tokens.themes[0].can_replace(expression, start)
+    invariant if mix.choices.is_empty() { theme.lookup(expression) == theme.lookup(start) }
+    invariant if expression is :token(next) {
+      always_ends(theme.definitions, @modes.all, next, theme.definitions.size - steps.size)
     }
 
-    decreases definitions.size - steps.size
+    decreases theme.definitions.size - steps.size
 
-    definition = definitions[token]
-    step = TokenStep {
-      name: @tokens.names[token],
-      theme: @tokens.theme_names[definition.theme],
-      line: definition.line,
+    match expression {
+      :literal(value) => return Trail { steps, value }
+      :token(token) => {
+        link = @link(token, mix)
+        proof same_value(theme, token)
+        proof longer_trail(self, mix, start, steps, token, link.step)
+        expression = link.expression
+        steps.push(take link.step)
+      }
     }
+  }
+}
 
-    proof same_value(@tokens.themes[theme], token)
-    proof longer_trail(@tokens, theme, start, steps, token, step)
-    steps.push(step)
-    expression = definition.expression
+fn Sheet.link(self, token: Size, mix: Mix) -> Link {
+  from self
+  proved require @has_mix(mix) and token < @tokens.names.size
+  claim @is_step(mix, token, result.step) and result.expression == @meaning(mix, token)
+
+  name = @tokens.names[token]
+  for choice in reverse mix.choices {
+    mode = @modes.all[choice.number]
+    declaration = mode.declarations.get(token) else continue
+    return Link {
+      step: TokenStep { name, theme: "", line: declaration.line, mode: mode.name },
+      expression: declaration.expression,
+    }
   }
 
-  steps
+  definition = @tokens.themes[mix.theme].definitions[token]
+  Link {
+    step: TokenStep { name, theme: @tokens.theme_names[definition.theme], line: definition.line },
+    expression: definition.expression,
+  }
 }
 
-// Says that the steps go all the way from an expression to its value in a theme.
-spec fn Sheet.leads_to_value(self, start: Expression, theme: Int, steps: [TokenStep]) -> Bool {
-  @tokens.themes.get(theme)?.lookup(start) is some(value)
-    and is_trail(@tokens, theme, start, steps, :literal(value))
+// Returns the number of the mix's last mode that sets a token.
+spec fn Sheet.setter(self, mix: Mix, token: Size) -> Size? {
+  mix.choices.last_where(choice => {
+    @modes.all.get(choice.number) is some(mode) and mode.declarations.has(token)
+  })?.number
 }
 
-spec fn is_trail(
-  tokens: Tokens,
-  theme: Int,
+spec fn Sheet.meaning(self, mix: Mix, token: Size) -> Expression? {
+  if @setter(mix, token) is some(number) {
+    return (try @modes.all.get(number)).declarations.get(token)?.expression
+  }
+
+  (try @tokens.themes.get(mix.theme)).definitions.get(token)?.expression
+}
+
+spec fn Sheet.is_step(self, mix: Mix, token: Size, step: TokenStep) -> Bool {
+  if not (@has_mix(mix) and token < @tokens.names.size) { return false }
+  definition = @tokens.themes[mix.theme].definitions[token]
+  step.name == @tokens.names[token]
+    and if @setter(mix, token) is some(number) {
+      step.mode == @modes.all[number].name
+        and step.theme == ""
+        and step.line == @modes.all[number].declarations.get(token)?.line
+    } else {
+      step.mode is none
+        and step.theme == @tokens.theme_names[definition.theme]
+        and step.line == definition.line
+    }
+}
+
+spec fn Sheet.is_trail(
+  self,
+  mix: Mix,
   start: Expression,
   steps: [TokenStep],
   end: Expression,
@@ -53,45 +104,24 @@ spec fn is_trail(
 
   step = steps.first() else return start == end
   start is :token(token)
-    and is_step(tokens, theme, token, step)
-    and is_trail(tokens, theme, tokens.themes[theme].definitions[token].expression, steps[1..], end)
-}
-
-spec fn is_step(tokens: Tokens, theme: Int, token: Int, step: TokenStep) -> Bool {
-  if not (0 <= theme < tokens.themes.size and 0 <= token < tokens.names.size) { return false }
-  definition = tokens.themes[theme].definitions[token]
-  step.name == tokens.names[token]
-    and step.theme == tokens.theme_names[definition.theme]
-    and step.line == definition.line
+    and @is_step(mix, token, step)
+    and @meaning(mix, token) is some(next)
+    and @is_trail(mix, next, steps[1..], end)
 }
 
 proof fn longer_trail(
-  tokens: Tokens,
-  theme: Int,
+  sheet: Sheet,
+  mix: Mix,
   start: Expression,
   steps: [TokenStep],
   token: Size,
   step: TokenStep,
 ) {
   decreases steps.size
-  require is_trail(tokens, theme, start, steps, :token(token))
-    and is_step(tokens, theme, token, step)
-  claim is_trail(
-    tokens,
-    theme,
-    start,
-    steps + [step],
-    tokens.themes[theme].definitions[token].expression,
-  )
+  require sheet.is_trail(mix, start, steps, :token(token)) and sheet.is_step(mix, token, step)
+  claim sheet.meaning(mix, token) is some(end) and sheet.is_trail(mix, start, steps + [step], end)
 
-  if steps.size > 0 and start is :token(first) {
-    longer_trail(
-      tokens,
-      theme,
-      tokens.themes[theme].definitions[first].expression,
-      steps[1..],
-      token,
-      step,
-    )
+  if steps.size > 0 and start is :token(first) and sheet.meaning(mix, first) is some(next) {
+    longer_trail(sheet, mix, next, steps[1..], token, step)
   }
 }

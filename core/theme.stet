@@ -11,7 +11,7 @@ pub data Definition { expression: Expression, theme: Size, line: Int }
 // Each token refers to the next, and the last to the first.
 pub data TokenCycle { tokens: List<Size> }
 
-// Both lists have an item for each token.
+// Both lists have an item for each token. The values are those that hold with no mode in effect.
 pub type Theme { pub readonly definitions: List<Definition>, values: List<Value> }
   claim @values.size == @definitions.size
   // **No theme has a cycle.** Each token's references come to an end, and that's its value.
@@ -146,32 +146,6 @@ proof fn one_end(
 
   if definitions[token].expression is :token(next) {
     one_end(definitions, next, a, a_limit - 1, b, b_limit - 1)
-  }
-}
-
-// If no single definition changes a kind, then no chain of them does.
-pub proof fn keeps_kind(base: Theme, theme: Theme, expression: Expression) {
-  require base.allows(theme.definitions) and base.lookup(expression) is not none
-  claim theme.lookup(expression) is some(value) and base.can_replace(:literal(value), expression)
-
-  if expression is :token(token) {
-    chain_keeps_kind(base, theme.definitions, token, theme.values[token], theme.values.size)
-  }
-}
-
-proof fn chain_keeps_kind(
-  base: Theme,
-  definitions: [Definition],
-  token: Size,
-  value: Value,
-  limit: Int,
-) {
-  decreases limit
-  require base.allows(definitions) and leads_to(definitions, token, value, limit)
-  claim is_same_kind(value, base.values[token])
-
-  if definitions[token].expression is :token(next) {
-    chain_keeps_kind(base, definitions, next, value, limit - 1)
   }
 }
 

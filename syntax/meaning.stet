@@ -2,7 +2,7 @@
 
 import /core/matching { is_match }
 import /core/selector { Selector }
-import /core/widget { Widget }
+import /core/widget { Widget, is_in_effect }
 import ./sheets { PropertyLine, RuleBlock, Setting, SheetSyntax }
 
 pub spec fn setting_named(settings: [Setting], name: Str) -> Setting? {
@@ -33,6 +33,14 @@ pub spec fn owner(syntax: SheetSyntax, theme: Int, token: Str) -> Int {
 
 pub spec fn token_setting(syntax: SheetSyntax, theme: Int, token: Str) -> Setting? {
   setting_named(theme_settings(syntax, owner(syntax, theme, token)), token)
+}
+
+// Returns the mode whose setting gives a token its meaning for a widget. That's the last one in the
+// sheet that's in effect and sets it. If there's none, the theme decides.
+pub spec fn mode_owner(syntax: SheetSyntax, path: [Widget], token: Str) -> Int? {
+  syntax.modes.find_last_where(block => {
+    is_in_effect(path, block.name) and setting_named(block.settings, token) is not none
+  })
 }
 
 // One selector of a block, with all of that block's settings.

@@ -1,10 +1,16 @@
 import /core/widget { Widget, WidgetState }
-import /style_resolver { ResolvedProperty, Sheet }
+import /style_resolver { ResolvedProperty, Sheet, TokenStep }
 import ./drafts { Draft }
 import ./model { Answer, Trail }
 
 fn pairs_of(states: [WidgetState]) -> List<(Int, Text)> {
   states.map(each => (Int(each.depth), "{each.state}"))
+}
+
+fn owner_of(step: TokenStep) -> Text {
+  mode = step.mode else return "theme {step.theme}"
+  expect step.theme == ""
+  "mode {mode.axis}={mode.name}"
 }
 
 fn answer_of(property: ResolvedProperty) -> Answer {
@@ -14,7 +20,7 @@ fn answer_of(property: ResolvedProperty) -> Answer {
     rule: origin.rule.map(rule => ("{rule.selector}", Int(rule.depth), Int(rule.number))),
     line: origin.line,
     trail: Trail {
-      steps: origin.tokens.map(step => ("{step.name}", "{step.theme}", step.line)),
+      steps: origin.tokens.map(step => ("{step.name}", owner_of(step), step.line)),
       value: "{property.value}",
     },
     states: pairs_of(property.depends_on),

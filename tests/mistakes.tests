@@ -13,7 +13,7 @@ import ./model { first_looping_theme, follow, is_on_loop, links_in }
 data Mistake { problem: Problem, line: Int }
 
 fn is_color(draft: Draft, term: Str) -> Bool? {
-  (try follow(draft, "base", term)).value.starts_with("#")
+  (try follow(draft, [], term)).value.starts_with("#")
 }
 
 // Finds the names that are given twice, and the references to tokens that don't exist.

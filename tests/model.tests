@@ -165,14 +165,27 @@ pub fn first_looping_theme(draft: Draft) -> Text? {
   none
 }
 
-// Each step is a token's name, a theme and a line.
+// Returns what a token is for a widget, and words such as "theme dark" for what says so.
+fn definition_for(draft: Draft, path: [Widget], token: Str) -> (Setting, Text)? {
+  (setting, theme) = try definition(draft, theme_of(path), token)
+  var found = (setting, "theme {theme}")
+  for (mode, _) in modes_of(draft, path) {
+    for own in mode.settings {
+      if own.name == token { found = (own, "mode {mode.axis}={mode.name}") }
+    }
+  }
+
+  found
+}
+
+// Each step is a token's name, its theme or mode, and a line.
 pub data Trail { steps: List<(Text, Text, Int)>, value: Text }
 
 // Follows a term to its value. It returns none if a token is unknown or comes round again.
-pub fn follow(draft: Draft, theme: Str, term: Str) -> Trail? {
+pub fn follow(draft: Draft, path: [Widget], term: Str) -> Trail? {
   var trail = Trail { steps: [], value: term }
   while trail.value.starts_with("$") {
-    (setting, owner) = try definition(draft, theme, trail.value[1..])
+    (setting, owner) = try definition_for(draft, path, trail.value[1..])
     if trail.steps.any(step => step.0 == setting.name) { return none }
     trail.steps.push((setting.name, owner, setting.line))
     trail.value = setting.term
@@ -201,7 +214,7 @@ pub fn answer(draft: Draft, path: [Widget], property: Property) -> Answer {
     }
   }
 
-  trail = follow(draft, theme_of(path), setting.term) else panic("the draft has no mistakes")
+  trail = follow(draft, path, setting.term) else panic("the draft has no mistakes")
   Answer { name: setting.name, rule, line: setting.line, trail, states: states.keys().sorted() }
 }
 
@@ -253,8 +266,8 @@ pub fn explanation(draft: Draft, path: [Widget], property: Property) -> Text {
     lines.push("no rule applies, so it has its initial value from line {found.line}")
   }
 
-  for (token, theme, line) in found.trail.steps {
-    lines.push("through ${token}, from theme {theme} on line {line}")
+  for (token, owner, line) in found.trail.steps {
+    lines.push("through ${token}, from {owner} on line {line}")
   }
 
   lines.append(rival_lines(draft, path, property))

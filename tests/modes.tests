@@ -68,7 +68,10 @@ test "a loop is refused even if no mix has it" {
     == "token_cycle at 15:22: theme base has a token cycle with contrast=high, contrast=low: $navy -> $accent -> $navy"
 }
 
-expect sheet_with("@theme flip \{ blue: $accent; accent: #000; }") succeeds
+test "only the references that hold in a theme count toward a loop" {
+  expect look("Button@flip+contrast=high", "@theme flip \{ blue: $accent; accent: #000; }")
+    == "#000080 2px 0px"
+}
 
 test "a loop comes after any other mistake in a mode, and before a property's" {
   added = "@property p: $lost;\n@mode a=b \{ gap: $gap }"
@@ -114,4 +117,68 @@ test "only a mode that's in effect has to exist, and an unknown theme is reporte
 
   expect modes_listed("Window+density=tiny Button+density=compact") == "1:density=compact"
   expect modes_listed("Window+density=tiny Button@drak") fails :unknown_theme("drak")
+}
+
+// Returns the background, border and spacing.
+fn look(widgets: Str, added: Str = "") -> Text {
+  sheet = sheet_with(added)
+  sheet.resolve(path_of(widgets)).properties.map(property => "{property.value}").join(" ")
+}
+
+fn explained(widgets: Str, property: Str) -> Text {
+  sheet_with("").explain(path_of(widgets), property)
+}
+
+test "a mode keeps the theme, and applies even to a token that's inherited from outside it" {
+  widgets = "Window@dark Toolbar+density=compact Button"
+  expect look(widgets) == "#8ab4f8 0px 4px"
+  expect look("Window@dark") == "#8ab4f8 1px 8px"
+  expect explained(widgets, "spacing") == """
+    spacing is 4px in theme dark with density=compact from Toolbar[1]
+      inherited from Window[0], where it's set by `Window` on line 13
+      through $gap, from mode density=compact on line 7
+      depends on no state
+
+    """
+}
+
+test "a nearer theme leaves a mode on, and a chain may pass from one to the other" {
+  expect explained("Window+contrast=high Dialog@dark Button", "background") == """
+    background is #ccddff in theme dark with contrast=high from Window[0]
+      no rule applies, so it has its initial value from line 10
+      through $accent, from mode contrast=high on line 9
+      through $navy, from theme dark on line 6
+      depends on no state
+
+    """
+}
+
+test "the mode that's later in the sheet wins, wherever on the path it's named" {
+  widgets = each(
+    "Window+contrast=high Toolbar+density=compact Button",
+    "Window+density=compact Toolbar+contrast=high Button",
+    "Window Toolbar Button+contrast=high+density=compact",
+  )
+  expect look(widgets) == "#000080 2px 4px"
+  expect look(widgets.replace("Button", "Button:hover")) == "#000080 3px 4px"
+
+  sheet = sheet_with("")
+  expect sheet.resolve(path_of(widgets)).relevant_states.map(each => "{each.depth}:{each.state}")
+    == ["2:hover"]
+}
+
+expect explained("Window+contrast=high Toolbar+density=compact Button", "border") == """
+  border is 2px in theme base with density=compact from Toolbar[1], contrast=high from Window[0]
+    no rule applies, so it has its initial value from line 11
+    through $edge, from mode contrast=high on line 9
+    `Button:hover` on line 14 would win if states made it match Button[2]
+    depends on hover of Button[2]
+
+  """
+
+test "a nearer mode replaces the one on its axis, even for tokens that it doesn't set" {
+  widgets = "Window+density=compact+contrast=high Panel+density=normal Button"
+  expect look(widgets) == "#000080 2px 8px"
+  expect explained(widgets, "spacing").contains("through $gap, from theme base on line 4\n")
+  expect look("Window+density=tiny Button+density=compact") == "#1a73e8 0px 4px"
 }

@@ -48,7 +48,15 @@ struct Color {
 struct WidgetState { std::size_t depth; std::string state; };
 struct ModeInEffect { std::string axis, name; std::size_t depth; };  // The widget at `depth` chose it.
 struct MatchedRule { std::string selector; std::size_t depth; };
-struct TokenStep { std::string name, theme; std::int64_t line; };
+struct ModeName { std::string axis, name; };
+
+// A token, with the theme or the mode whose setting of it was used, and that setting's line.
+struct TokenStep {
+  std::string name;
+  std::string theme;  // Empty if a mode's setting was used.
+  std::int64_t line;
+  std::optional<ModeName> mode = {};  // Empty if a theme's was.
+};
 
 struct Origin {
   std::optional<MatchedRule> rule;  // Empty if the property has its initial value.
@@ -208,7 +216,9 @@ inline ModeInEffect to_mode_in_effect(const style_resolver_ModeInEffect &each) {
 }
 
 inline TokenStep to_step(const style_resolver_TokenStep &step) {
-  return {to_string(step.name), to_string(step.theme), step.line};
+  std::optional<ModeName> mode;
+  if (step.mode.is_some) mode = {to_string(step.mode.value.axis), to_string(step.mode.value.name)};
+  return {to_string(step.name), to_string(step.theme), step.line, std::move(mode)};
 }
 
 inline Origin to_origin(const style_resolver_Origin &origin) {

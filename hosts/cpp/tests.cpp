@@ -46,6 +46,12 @@ static void modes_cross_and_outlive_the_sheet() {
   EXPECT(style.modes[0].axis == "density" && style.modes[0].name == "compact" && style.modes[0].depth == 2);
   EXPECT(style.modes[1].axis == "contrast" && style.modes[1].name == "high" && style.modes[1].depth == 0);
 
+  EXPECT(style.at("color").color() == style::Color{0, 0, 0});
+  const style::TokenStep &text = style.at("color").origin.tokens.at(0), &ink = style.at("color").origin.tokens.at(1);
+  EXPECT(text.name == "text" && text.theme == "base" && text.line == 1 && !text.mode);
+  EXPECT(ink.name == "ink" && ink.theme.empty() && ink.line == 7);
+  EXPECT(ink.mode && ink.mode->axis == "contrast" && ink.mode->name == "high");
+
   own.pop_back();
   auto error = thrown<style::ResolveError>([&] { style::Sheet(source).resolve(own); });
   EXPECT(error && error->what() == std::string("there's no mode density=tiny"));
