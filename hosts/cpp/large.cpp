@@ -101,6 +101,52 @@ static bool follows_a_long_line_of_themes() {
   return property.pixels() == 7 && step.theme == "m50000" && step.line == 50001;
 }
 
+// 2,000 tokens that refer to t0, which 20 themes and the three modes of each of 30 axes set.
+static bool mixes_many_axes() {
+  std::string source = "@token t0: 1px; @property padding: $t1999;\n";
+  for (int i = 1; i < 2000; i++) source += "@token t" + to_string(i) + ": $t0;\n";
+  for (int i = 0; i < 20; i++) source += "@theme m" + to_string(i) + " { t0: 2px; }\n";
+  style::Widget on_all = {"A"}, on_one = {"A", "", {}, {}, "", {{"a7", "z"}}};
+  for (int i = 1; i <= 30; i++) {
+    for (const char *mode : {"=x", "=y", "=z"}) source += "@mode a" + to_string(i) + mode + " { t0: " + to_string(i) + "px; }\n";
+    on_all.modes["a" + to_string(i)] = "y";
+  }
+
+  auto start = std::chrono::steady_clock::now();
+  style::Sheet sheet(source);
+  bool is_right = std::chrono::steady_clock::now() - start < std::chrono::seconds(1);
+  for (int i = 0; i <= 20; i++) {
+    on_all.theme = on_one.theme = i < 20 ? "m" + to_string(i) : "base";
+    is_right &= sheet.resolve({on_all}).at("padding").pixels() == 30;
+    is_right &= sheet.resolve({on_one}).at("padding").pixels() == 7;
+  }
+  return is_right;
+}
+
+// Each token refers to the next in a mode of its own, and the last mode has the given setting.
+static std::string mode_chain(int size, const char *last) {
+  std::string source;
+  for (int i = 0; i < size; i++) {
+    std::string token = "t" + to_string(i), next = i + 1 < size ? "$t" + to_string(i + 1) : last;
+    source += "@token " + token + ": 0; @mode a" + to_string(i) + "=on { " + token + ": " + next + " }\n";
+  }
+  return source + "@property p: $t0;";
+}
+
+static bool follows_a_chain_of_modes() {
+  style::Widget widget = {"A"};
+  for (int i = 0; i < 5000; i++) widget.modes["a" + to_string(i)] = "on";
+  style::Style style = style::Sheet(mode_chain(5000, "7px")).resolve({widget});
+  return style.at("p").pixels() == 7 && style.at("p").origin.tokens.size() == 5000 && style.modes.size() == 5000;
+}
+
+static bool refuses_a_long_loop_of_modes() try {
+  style::Sheet sheet(mode_chain(100000, "$t0"));
+  return false;
+} catch (const style::CompileError &error) {
+  return error.problem == style::Problem::token_cycle && error.line == 100000;
+}
+
 int main() {
   bool is_right = resolves_a_design_system();
   is_right &= timed("A chain of 200,000 tokens", follows_a_long_chain);
@@ -108,5 +154,8 @@ int main() {
   is_right &= timed("A path that's 2,000 deep", inherits_down_a_deep_path);
   is_right &= timed("A list of 100,000 selectors", reads_a_long_selector_list);
   is_right &= timed("A line of 100,000 themes", follows_a_long_line_of_themes);
+  is_right &= timed("30 axes of 3 modes, with 20 themes", mixes_many_axes);
+  is_right &= timed("A chain through 5,000 modes", follows_a_chain_of_modes);
+  is_right &= timed("A loop through 100,000 modes", refuses_a_long_loop_of_modes);
   return is_right ? 0 : 1;
 }

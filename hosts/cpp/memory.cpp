@@ -62,10 +62,13 @@ template <class Call> static void run_out_everywhere(Call call) {
 
 static void any_call_can_run_out_anywhere() {
   const char source[] = R"(@token ink: #000; @token text: $ink; @theme dark { ink: #fff; }
+    @mode contrast=high { text: $ink; }
     @inherited color: $text; @property padding: 0;
     Dialog:active, .modal { color: $text; } Dialog > Button:hover { padding: 2px; })";
-  const style::Path path = {{"Dialog", "", {"modal"}, {}, "dark"}, {"Button", "ok", {}, {"hover"}}};
+  const style::Path path = {{"Dialog", "", {"modal"}, {}, "dark", {{"contrast", "high"}}},
+                            {"Button", "ok", {}, {"hover"}}};
   const style::Path unthemed = {{"Button", "", {}, {}, "drak"}}, garbled = {{"\xff"}};
+  const style::Path unknown_mode = {{"Button", "", {}, {}, "", {{"motion", "off"}}}};
   const style::Sheet sheet(source);
   const std::string explanation = sheet.explain(path, "color");
 
@@ -75,8 +78,10 @@ static void any_call_can_run_out_anywhere() {
 
   run_out_everywhere([&] { return thrown<style::CompileError>([] { style::Sheet("A { b"); }); });
   run_out_everywhere([&] { return thrown<style::CompileError>([] { style::Sheet("@token a: $a;"); }); });
+  run_out_everywhere([&] { return thrown<style::CompileError>([] { style::Sheet("@token a: 0; @mode b=c { a: $a }"); }); });
   run_out_everywhere([&] { return thrown<style::CompileError>([] { style::Sheet("\r// \xa9"); }); });
   run_out_everywhere([&] { return thrown<style::ResolveError>([&] { sheet.resolve(unthemed); }); });
+  run_out_everywhere([&] { return thrown<style::ResolveError>([&] { sheet.resolve(unknown_mode); }); });
   run_out_everywhere([&] { return thrown<style::ResolveError>([&] { sheet.explain(path, "gap"); }); });
   run_out_everywhere([&] { return thrown<style::Error>([&] { sheet.resolve(garbled); }); });
 }

@@ -81,11 +81,14 @@ static void threads_share_a_sheet() {
   style::Sheet sheet(source);
   std::vector<std::thread> threads;
   for (int number = 0; number < 4; number++) {
-    threads.emplace_back([sheet, is_hovered = number % 2 == 0] {
+    threads.emplace_back([sheet, is_hovered = number % 2 == 0, is_high = number < 2] {
       style::Path own = path;
       if (is_hovered) own.back().states = {"hover"};
+      if (is_high) own.front().modes["contrast"] = "high";
       for (int i = 0; i < 5000; i++) {
-        EXPECT(sheet.resolve(own).at("padding").pixels() == (is_hovered ? 2 : -1.125));
+        style::Style style = sheet.resolve(own);
+        EXPECT(style.at("padding").pixels() == (is_hovered ? 2 : -1.125));
+        EXPECT(style.at("color").color().red == (is_high ? 0 : 0xfa));
       }
     });
   }
