@@ -11,6 +11,7 @@
 #include <stdexcept>
 #include <string>
 #include <string_view>
+#include <type_traits>
 #include <variant>
 #include <vector>
 
@@ -200,10 +201,20 @@ class LentPath {
   std::vector<style_resolver_Widget> widgets_;
 };
 
+// Lets emplace_back build a function's result in the vector, where push_back would have to move
+// each of its strings.
+template <class Make> struct InPlace {
+  Make make;
+  operator std::invoke_result_t<Make>() const { return make(); }
+};
+
 template <class List, class Convert> auto convert_each(const List &list, Convert convert) {
   std::vector<decltype(convert(*list.data))> items;
   items.reserve(list.size);
-  for (std::size_t i = 0; i < list.size; i++) items.push_back(convert(list.data[i]));
+  for (std::size_t i = 0; i < list.size; i++) {
+    auto make = [&] { return convert(list.data[i]); };
+    items.emplace_back(InPlace<decltype(make)>{make});
+  }
   return items;
 }
 
