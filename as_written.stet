@@ -224,12 +224,38 @@ proof fn trail_is_as_written(
   require sheet.is_trail(mix, start, steps, :literal(value))
   claim is_right_trail(syntax, lines, path, mix.theme, term, steps, value)
 
+  if steps.size > 0 and start is :token(token) {
+    step_is_as_written(sheet, syntax, lines, path, mix, token, steps[0])
+  }
+
   if steps.size > 0
       and start is :token(token)
       and sheet.meaning(mix, token) is some(next)
       and setting_in_effect(syntax, path, mix.theme, sheet.tokens.names[token]) is some(setting) {
     trail_is_as_written(sheet, syntax, lines, path, mix, next, setting.term, steps[1..], value)
   }
+}
+
+proof fn step_is_as_written(
+  sheet: Sheet,
+  syntax: SheetSyntax,
+  lines: LineIndex,
+  path: [Widget],
+  mix: Mix,
+  token: Size,
+  step: TokenStep,
+) {
+  require has_themes(sheet.tokens, syntax, 1 + syntax.themes.size, lines)
+  require are_modes(sheet.modes.all, syntax.modes, sheet.tokens.names, lines)
+  require sheet.is_mix_of(path, mix) and sheet.is_step(mix, token, step)
+  claim has_right_source(syntax, path, mix.theme, step)
+  claim setting_in_effect(syntax, path, mix.theme, step.name) is some(setting)
+    and step.line == lines.line_at(setting.offset)
+    and sheet.meaning(mix, token) is some(next)
+    and stands_for(next, setting.term, sheet.tokens.names)
+
+  setter_is_last_in_effect(sheet, path, mix, token)
+  prove sheet.setter(mix, token) == mode_owner(syntax, path, step.name)
 }
 
 proof fn end_is_as_written(

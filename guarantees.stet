@@ -7,7 +7,9 @@ pub proof fn unreported_states_change_nothing(sheet: Sheet, path: [Widget], chan
   require differ_only_in_states(path, changed) and sheet.can_resolve(path)
   claim sheet.can_resolve(changed)
   claim if sheet.resolve(path) returns before and sheet.resolve(changed) returns after {
-    before.theme == after.theme and before.properties.size == after.properties.size
+    before.theme == after.theme
+      and before.modes == after.modes
+      and before.properties.size == after.properties.size
   }
 
   claim if sheet.resolve(path) returns before and sheet.resolve(changed) returns after {
@@ -20,8 +22,11 @@ pub proof fn unreported_states_change_nothing(sheet: Sheet, path: [Widget], chan
   }
 
   prove nearest_theme(path) == nearest_theme(changed)
+  prove every mode: ModeName { is_in_effect(path, mode) == is_in_effect(changed, mode) }
 
   if sheet.resolve(path) returns before and sheet.resolve(changed) returns after {
+    same_choices(sheet, path, changed, sheet.mix_for(path).choices, sheet.mix_for(changed).choices)
+    prove sheet.mix_for(path) == sheet.mix_for(changed)
     prove every property in 0..before.properties.size {
       if agree_on_all(path, changed, before.properties[property].depends_on) {
         sheet.winner_of(before.properties[property].origin)

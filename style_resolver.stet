@@ -141,6 +141,7 @@ export fn Sheet.resolve(self, path: [Widget]) -> Style fails ResolveError {
 
   // **So does the nearest mode on each axis.**
   claim if succeeds { @are_modes_of(path, result.modes) }
+  claim if succeeds { result.modes == @modes_in_effect(@mix_for(path).choices) }
 
   // **The most specific matching rule wins.**
   claim if succeeds {
@@ -202,6 +203,7 @@ export fn Sheet.resolve(self, path: [Widget]) -> Style fails ResolveError {
 
   if path.is_empty() { fail :empty_path }
   mix = @mix_for(path)
+  proof choices_are_listed(self, path, mix)
   candidates = @cascade.candidates(path)
   winners = @cascade.winners(path, candidates)
   states = @cascade.relevant_states(path, candidates, winners)

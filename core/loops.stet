@@ -2,7 +2,8 @@
 // try each, so the references of all the modes count at once.
 
 import ./mode { Mode }
-import ./theme { Definition, Theme, order_tokens }
+import ./theme { Definition, Theme, is_token_order, leads_to, order_tokens }
+import ./value { Value }
 
 // Each token refers to the next, and the last to the first, either in the theme or in a mode.
 pub data Loop { theme: Size, tokens: List<Size> }
@@ -15,11 +16,33 @@ pub fn first_loop(themes: [Theme], modes: [Mode]) -> Loop? {
 
   // A theme has no cycle of its own.
   references = references_in(modes)
-  if references.is_empty() { return none }
+  if references.is_empty() {
+    prove every theme in themes { has_no_loop(theme.definitions, modes) } by {
+      prove every token in 0..theme.definitions.size {
+        always_ends(theme.definitions, modes, token, theme.definitions.size)
+      } by {
+        ends_without_references(
+          theme.definitions,
+          modes,
+          token,
+          theme.value_of(:token(token)),
+          theme.definitions.size,
+        )
+      }
+    }
+
+    return none
+  }
 
   for number, theme in themes {
-    _ = order_tokens(theme.definitions, references) catch cycle {
+    invariant every earlier in 0..number { has_no_loop(themes[earlier].definitions, modes) }
+
+    order = order_tokens(theme.definitions, references) catch cycle {
       return Loop { theme: number, tokens: cycle.tokens }
+    }
+
+    prove every at, token in order { always_ends(theme.definitions, modes, token, order.size) } by {
+      ends_in_order(theme.definitions, modes, references, order, at, order.size)
     }
   }
 
@@ -28,14 +51,33 @@ pub fn first_loop(themes: [Theme], modes: [Mode]) -> Loop? {
 
 // Lists each reference once, however many modes have it.
 fn references_in(modes: [Mode]) -> List<(Int, Int)> {
+  claim has_references(result, modes)
+
   var references = Set<(Int, Int)>()
-  for mode in modes {
+  for done, mode in modes {
+    invariant has_references(references.keys(), modes[..done])
+
     for token, declaration in mode.declarations {
+      invariant has_references(references.keys(), modes[..done])
+      invariant every each, earlier in mode.declarations {
+        if not _rest.has(each) and earlier.expression is :token(target) {
+          references.has((each, target))
+        }
+      }
+
       if declaration.expression is :token(target) { references.add((token, target)) }
     }
   }
 
   references.keys()
+}
+
+spec fn has_references(references: [(Int, Int)], modes: [Mode]) -> Bool {
+  every mode in modes {
+    every token, declaration in mode.declarations {
+      if declaration.expression is :token(target) { references.has((token, target)) }
+    }
+  }
 }
 
 pub spec fn has_no_loop(definitions: [Definition], modes: [Mode]) -> Bool {
@@ -58,4 +100,39 @@ pub spec fn always_ends(definitions: [Definition], modes: [Mode], token: Int, li
 pub spec fn may_refer(definitions: [Definition], modes: [Mode], token: Size, next: Size) -> Bool {
   definitions.get(token)?.expression == :token(next)
     or any mode in modes { mode.declarations.get(token)?.expression == :token(next) }
+}
+
+proof fn ends_without_references(
+  definitions: [Definition],
+  modes: [Mode],
+  token: Int,
+  value: Value,
+  limit: Int,
+) {
+  decreases limit
+  require has_references([], modes) and leads_to(definitions, token, value, limit)
+  claim always_ends(definitions, modes, token, limit)
+
+  if definitions[token].expression is :token(next) {
+    ends_without_references(definitions, modes, next, value, limit - 1)
+  }
+}
+
+// Every reference goes to a token that's earlier in the order.
+proof fn ends_in_order(
+  definitions: [Definition],
+  modes: [Mode],
+  references: [(Int, Int)],
+  order: [u32],
+  at: Size,
+  limit: Int,
+) {
+  decreases at
+  require has_references(references, modes) and is_token_order(order, definitions, references)
+  require at < order.size and at < limit
+  claim always_ends(definitions, modes, order[at], limit)
+
+  prove every earlier in 0..at { always_ends(definitions, modes, order[earlier], limit - 1) } by {
+    ends_in_order(definitions, modes, references, order, earlier, limit - 1)
+  }
 }

@@ -74,6 +74,8 @@ pub fn Theme.new(take definitions: List<Definition>) -> Theme fails TokenCycle {
 // further references, which go from a token to its target.
 pub fn order_tokens(definitions: [Definition], further: [(Int, Int)]) -> List<u32>
     fails TokenCycle {
+  claim if succeeds { is_token_order(result, definitions, further) }
+
   var references = copy further
   for token, definition in definitions {
     invariant every each in 0..token {
@@ -87,6 +89,22 @@ pub fn order_tokens(definitions: [Definition], further: [(Int, Int)]) -> List<u3
   needs.reverse_toposort() catch cycle {
     fail TokenCycle { tokens: cycle.nodes.map(node => Size(node)) }
   }
+}
+
+pub spec fn is_token_order(order: [u32], definitions: [Definition], further: [(Int, Int)]) -> Bool {
+  order.size == definitions.size
+    and every token in 0..order.size { comes_before(order, token, order.size) }
+    and every at, token in order {
+      token < definitions.size
+        and (if definitions[token].expression is :token(target) { comes_before(order, target, at) })
+        and every reference in further {
+          if reference.0 == token { comes_before(order, reference.1, at) }
+        }
+    }
+}
+
+pub spec fn comes_before(order: [u32], token: Int, end: Int) -> Bool {
+  any at in 0..min(end, order.size) { order[at] == token }
 }
 
 // This is none if the expression names a token that doesn't exist.
