@@ -19,6 +19,23 @@ pub proof fn no_cycle_is_accepted(source: [u8], theme: Size, token: Size) {
   }
 }
 
+// **So is one where a theme's references and those of all the modes form a loop.**
+pub proof fn no_loop_is_accepted(source: [u8], theme: Size, token: Size) {
+  claim if read_sheet(plain_text(source)) returns syntax and Sheet.compile(source) returns _ {
+    if theme <= syntax.themes.size and token < syntax.tokens.size {
+      has_only_ends(syntax, theme, syntax.tokens[token].name, syntax.tokens.size)
+    }
+  }
+
+  if read_sheet(plain_text(source)) returns syntax
+      and Sheet.compile(source) returns sheet
+      and theme <= syntax.themes.size
+      and token < syntax.tokens.size {
+    lines = LineIndex.new(plain_text(source))
+    ends_are_as_written(sheet.tokens, sheet.modes, syntax, lines, theme, token, syntax.tokens.size)
+  }
+}
+
 // **A path is resolved just if it has a widget, and the sheet has that widget's theme and modes.**
 pub proof fn valid_paths_are_resolved(source: [u8], path: [Widget]) {
   claim if read_sheet(plain_text(source)) returns syntax and Sheet.compile(source) returns sheet {
@@ -30,6 +47,24 @@ pub proof fn valid_paths_are_resolved(source: [u8], path: [Widget]) {
           }
         }
         and any theme in 0..=syntax.themes.size { is_theme_of(path, theme_name(syntax, theme)) })
+  }
+}
+
+// **A style lists just the modes that are in effect,** once each and in the sheet's order.
+pub proof fn modes_are_as_written(source: [u8], path: [Widget]) {
+  claim if read_sheet(plain_text(source)) returns syntax
+      and Sheet.compile(source) returns sheet
+      and sheet.resolve(path) returns style {
+    every each: ModeInEffect {
+      style.modes.has(each) == is_mode_of(path, each.mode, each.depth)
+    }
+      and every later in 0..style.modes.size {
+        every earlier in 0..later {
+          syntax.modes.find_where(block => block.name == style.modes[earlier].mode) is some(a)
+            and syntax.modes.find_where(block => block.name == style.modes[later].mode) is some(b)
+            and a < b
+        }
+      }
   }
 }
 
@@ -274,5 +309,29 @@ proof fn end_is_as_written(
 
   if tokens.themes[theme].definitions[token].expression is :token(next) {
     end_is_as_written(tokens, syntax, lines, theme, next, value, limit - 1)
+  }
+}
+
+proof fn ends_are_as_written(
+  tokens: Tokens,
+  modes: Modes,
+  syntax: SheetSyntax,
+  lines: LineIndex,
+  theme: Size,
+  token: Size,
+  limit: Int,
+) {
+  decreases limit
+  require has_themes(tokens, syntax, 1 + syntax.themes.size, lines) and theme < tokens.themes.size
+  require are_modes(modes.all, syntax.modes, tokens.names, lines)
+  require always_ends(tokens.themes[theme].definitions, modes.all, token, limit)
+  claim has_only_ends(syntax, theme, tokens.names[token], limit)
+
+  prove every next, name in tokens.names {
+    if may_refer(tokens.themes[theme].definitions, modes.all, token, next) {
+      has_only_ends(syntax, theme, name, limit - 1)
+    }
+  } by {
+    ends_are_as_written(tokens, modes, syntax, lines, theme, next, limit - 1)
   }
 }

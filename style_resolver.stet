@@ -10,7 +10,7 @@ import ./compiler/styles { compile_styles }
 import ./compiler/tokens { Tokens, compile_tokens }
 import ./compiler/translation { are_modes, has_styles, has_themes, stands_for }
 import ./core/cascade { Candidate, Cascade }
-import ./core/loops { always_ends, has_no_loop }
+import ./core/loops { always_ends, has_no_loop, may_refer }
 import ./core/mode { Modes, keeps_kinds }
 import ./core/precedence { applies, is_more_specific, is_relevant, is_winner }
 import ./core/rules { Declaration }
@@ -21,7 +21,8 @@ import ./core/widget {
   ModeName, Widget, WidgetState, is_in_effect, is_mode_of, is_theme_of, mode_on,
 }
 import ./syntax/meaning {
-  WrittenRule, has_end, mode_owner, owner, setting_named, theme_name, token_setting, written_rules,
+  WrittenRule, has_end, has_only_ends, mode_owner, owner, setting_named, theme_name, token_setting,
+  written_rules,
 }
 import ./syntax/selectors { selector_text }
 import ./syntax/sheets { PropertyLine, Setting, SheetSyntax, Term, read_sheet }

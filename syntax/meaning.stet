@@ -74,3 +74,18 @@ pub spec fn has_end(syntax: SheetSyntax, theme: Int, token: Str, limit: Int) -> 
     :token(next) => has_end(syntax, theme, next, limit - 1)
   }
 }
+
+// Says the same of every way to follow references, where each step may take the theme's setting or
+// any mode's.
+pub spec fn has_only_ends(syntax: SheetSyntax, theme: Int, token: Str, limit: Int) -> Bool {
+  decreases limit
+
+  if limit <= 0 { return false }
+  setting = token_setting(syntax, theme, token) else return false
+  (if setting.term is :token(next) { has_only_ends(syntax, theme, next, limit - 1) })
+    and every block in syntax.modes {
+      if setting_named(block.settings, token) is some(own) and own.term is :token(next) {
+        has_only_ends(syntax, theme, next, limit - 1)
+      }
+    }
+}
