@@ -72,6 +72,170 @@ pub proof fn unreported_states_change_no_report(
   }
 }
 
+// **Modes never change which rule wins, or which states are relevant.**
+pub proof fn modes_change_no_rule(
+  sheet: Sheet,
+  path: [Widget],
+  changed: [Widget],
+  state: WidgetState,
+) {
+  require differ_only_in_modes(path, changed)
+  claim if sheet.resolve(path) returns before and sheet.resolve(changed) returns after {
+    before.relevant_states.has(state) == after.relevant_states.has(state)
+      and every number, property in before.properties {
+        property.origin.rule == after.properties[number].origin.rule
+          and property.depends_on.has(state) == after.properties[number].depends_on.has(state)
+      }
+  }
+
+  if sheet.resolve(path) returns before and sheet.resolve(changed) returns after {
+    prove every number, property in before.properties {
+      property.origin.rule == after.properties[number].origin.rule
+        and property.depends_on.has(state) == after.properties[number].depends_on.has(state)
+    } by {
+      winner = sheet.winner_of(property.origin)
+      same_winner(
+        sheet.cascade,
+        path,
+        changed,
+        number,
+        winner,
+        sheet.winner_of(after.properties[number].origin),
+      )
+      same_relevance(sheet.cascade, path, changed, number, winner, state)
+    }
+  }
+}
+
+// **Changing one axis's mode leaves a property alone,** unless its chain has a token that the old
+// or the new mode sets.
+pub proof fn a_mode_changes_only_its_tokens(
+  sheet: Sheet,
+  path: [Widget],
+  changed: [Widget],
+  axis: Text,
+  property: Size,
+) {
+  require differ_only_in_modes(path, changed) and agree_on_other_axes(path, changed, axis)
+  claim if sheet.resolve(path) returns before
+      and sheet.resolve(changed) returns after
+      and property < before.properties.size {
+    if sheet.are_untouched(before.properties[property].origin.tokens, path, changed, axis) {
+      looks_the_same(before.properties[property], after.properties[property])
+    }
+  }
+
+  prove nearest_theme(path) == nearest_theme(changed)
+
+  if sheet.resolve(path) returns before
+      and sheet.resolve(changed) returns after
+      and property < before.properties.size {
+    former = before.properties[property]
+    latter = after.properties[property]
+    same_winner(
+      sheet.cascade,
+      path,
+      changed,
+      property,
+      sheet.winner_of(former.origin),
+      sheet.winner_of(latter.origin),
+    )
+    prove former.origin.rule == latter.origin.rule
+    if sheet.are_untouched(former.origin.tokens, path, changed, axis)
+        and sheet.declaration_of(property, former.origin) is some(declaration) {
+      mix = sheet.mix_for(path)
+      other_mix = sheet.mix_for(changed)
+      prove every step in former.origin.tokens {
+        every token, name in sheet.tokens.names {
+          if name == step.name { sheet.setter(mix, token) == sheet.setter(other_mix, token) }
+        }
+      } by {
+        same_setter(sheet, path, changed, axis, mix, other_mix, token)
+      }
+
+      same_trail(
+        sheet, mix, other_mix, declaration.expression, former.origin.tokens, former.value,
+        latter.origin.tokens, latter.value,
+      )
+    }
+  }
+}
+
+spec fn agree_on_other_axes(a: [Widget], b: [Widget], axis: Str) -> Bool {
+  a.size == b.size and every depth in 0..a.size {
+    every other: Text {
+      other == axis or mode_on(a[depth].modes, other) == mode_on(b[depth].modes, other)
+    }
+  }
+}
+
+// Says that neither path's mode on an axis sets any of the steps' tokens.
+spec fn Sheet.are_untouched(self, steps: [TokenStep], a: [Widget], b: [Widget], axis: Str) -> Bool {
+  every step in steps {
+    every token, name in @tokens.names {
+      if name == step.name {
+        not @axis_sets(a, axis, token) and not @axis_sets(b, axis, token)
+      }
+    }
+  }
+}
+
+spec fn Sheet.axis_sets(self, path: [Widget], axis: Str, token: Size) -> Bool {
+  any mode in @modes.all {
+    mode.name.axis == axis and is_in_effect(path, mode.name) and mode.declarations.has(token)
+  }
+}
+
+proof fn same_setter(
+  sheet: Sheet,
+  a: [Widget],
+  b: [Widget],
+  axis: Str,
+  a_mix: Mix,
+  b_mix: Mix,
+  token: Size,
+) {
+  require agree_on_other_axes(a, b, axis)
+    and sheet.is_mix_of(a, a_mix)
+    and sheet.is_mix_of(b, b_mix)
+  require not sheet.axis_sets(a, axis, token) and not sheet.axis_sets(b, axis, token)
+  claim sheet.setter(a_mix, token) == sheet.setter(b_mix, token)
+
+  setter_is_last_in_effect(sheet, a, a_mix, token)
+  setter_is_last_in_effect(sheet, b, b_mix, token)
+  prove every mode in sheet.modes.all {
+    mode.name.axis == axis or is_in_effect(a, mode.name) == is_in_effect(b, mode.name)
+  }
+}
+
+proof fn same_trail(
+  sheet: Sheet,
+  a: Mix,
+  b: Mix,
+  start: Expression,
+  a_steps: [TokenStep],
+  a_value: Value,
+  b_steps: [TokenStep],
+  b_value: Value,
+) {
+  decreases a_steps.size
+  require a.theme == b.theme
+  require sheet.is_trail(a, start, a_steps, :literal(a_value))
+  require sheet.is_trail(b, start, b_steps, :literal(b_value))
+  require every step in a_steps {
+    every token, name in sheet.tokens.names {
+      if name == step.name { sheet.setter(a, token) == sheet.setter(b, token) }
+    }
+  }
+
+  claim a_steps == b_steps and a_value == b_value
+
+  if start is :token(token) and sheet.meaning(a, token) is some(next) {
+    prove sheet.setter(a, token) == sheet.setter(b, token)
+    same_trail(sheet, a, b, next, a_steps[1..], a_value, b_steps[1..], b_value)
+  }
+}
+
 spec fn looks_the_same(a: ResolvedProperty, b: ResolvedProperty) -> Bool {
   a.name == b.name and a.value == b.value and a.origin == b.origin
 }

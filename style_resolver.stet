@@ -14,7 +14,9 @@ import ./core/loops { always_ends, has_no_loop, may_refer }
 import ./core/mode { Modes, keeps_kinds }
 import ./core/precedence { applies, is_more_specific, is_relevant, is_winner }
 import ./core/rules { Declaration }
-import ./core/stability { agree_on, differ_only_in_states, same_relevance, same_winner }
+import ./core/stability {
+  agree_on, differ_only_in_modes, differ_only_in_states, same_relevance, same_winner,
+}
 import ./core/theme { Expression, Theme, leads_to, same_value }
 import ./core/value { Value }
 import ./core/widget {

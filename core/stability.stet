@@ -6,13 +6,23 @@ import ./precedence { applies, is_relevant, is_winner, loses_to, offers }
 import ./selector { Part, Selector }
 import ./widget { Widget, WidgetState }
 
-pub spec fn differ_only_in_states(a: [Widget], b: [Widget]) -> Bool {
+pub spec fn have_same_names(a: [Widget], b: [Widget]) -> Bool {
   a.size == b.size and every depth in 0..a.size {
     a[depth].type_name == b[depth].type_name
       and a[depth].id == b[depth].id
       and a[depth].classes == b[depth].classes
-      and a[depth].theme == b[depth].theme
-      and a[depth].modes == b[depth].modes
+  }
+}
+
+pub spec fn differ_only_in_states(a: [Widget], b: [Widget]) -> Bool {
+  have_same_names(a, b) and every depth in 0..a.size {
+    a[depth].theme == b[depth].theme and a[depth].modes == b[depth].modes
+  }
+}
+
+pub spec fn differ_only_in_modes(a: [Widget], b: [Widget]) -> Bool {
+  have_same_names(a, b) and every depth in 0..a.size {
+    a[depth].theme == b[depth].theme and a[depth].states == b[depth].states
   }
 }
 
@@ -29,7 +39,7 @@ pub proof fn same_winner(
   winner: Candidate?,
   other_winner: Candidate?,
 ) {
-  require differ_only_in_states(a, b)
+  require have_same_names(a, b)
   require is_winner(cascade, a, property, winner) and is_winner(cascade, b, property, other_winner)
   require every state: WidgetState {
     if is_relevant(cascade, a, property, winner, state) { agree_on(a, b, state) }
@@ -48,7 +58,7 @@ pub proof fn same_winner(
 }
 
 proof fn same_match(selector: Selector, a: [Widget], b: [Widget], depth: Int) {
-  require differ_only_in_states(a, b)
+  require have_same_names(a, b)
   require every state: WidgetState {
     if is_tested(selector, a, depth, state) { agree_on(a, b, state) }
   }
@@ -74,9 +84,7 @@ proof fn same_placing(
   at: Int,
 ) {
   decreases index
-  require differ_only_in_states(a, b)
-    and is_used(selector.parts, index, a, at, depth)
-    and at <= depth
+  require have_same_names(a, b) and is_used(selector.parts, index, a, at, depth) and at <= depth
   require every state: WidgetState {
     if is_tested(selector, a, depth, state) { agree_on(a, b, state) }
   }
@@ -108,7 +116,7 @@ proof fn same_placing(
 
 proof fn match_needs_fit(parts: [Part], a: [Widget], b: [Widget], index: Int, at: Int) {
   decreases index
-  require differ_only_in_states(a, b)
+  require have_same_names(a, b)
   claim if can_place(parts, index, a, at, true) or can_place(parts, index, b, at, true) {
     can_place(parts, index, a, at, false)
   }
@@ -134,7 +142,7 @@ pub proof fn same_relevance(
   winner: Candidate?,
   state: WidgetState,
 ) {
-  require differ_only_in_states(a, b)
+  require have_same_names(a, b)
   claim is_relevant(cascade, a, property, winner, state)
     == is_relevant(cascade, b, property, winner, state)
 
@@ -154,7 +162,7 @@ pub proof fn same_relevance(
 
 proof fn same_use(parts: [Part], a: [Widget], b: [Widget], index: Int, at: Int, depth: Int) {
   decreases parts.size - index
-  require differ_only_in_states(a, b)
+  require have_same_names(a, b)
   claim is_used(parts, index, a, at, depth) == is_used(parts, index, b, at, depth)
 
   if 0 <= index < parts.size - 1 {
