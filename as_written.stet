@@ -226,6 +226,8 @@ proof fn property_is_as_written(
 
   rules = written_rules(syntax.rules)
   written = syntax.properties[property]
+
+  // The written rules apply just where the compiled ones do.
   prove every depth in 0..path.size {
     every number, rule in rules {
       rule.applies(path, depth, written) == applies(sheet.cascade, path, property, depth, number)

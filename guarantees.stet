@@ -21,9 +21,6 @@ pub proof fn unreported_states_change_nothing(sheet: Sheet, path: [Widget], chan
     }
   }
 
-  prove nearest_theme(path) == nearest_theme(changed)
-  prove every mode: ModeName { is_in_effect(path, mode) == is_in_effect(changed, mode) }
-
   if sheet.resolve(path) returns before and sheet.resolve(changed) returns after {
     same_choices(sheet, path, changed, sheet.mix_for(path).choices, sheet.mix_for(changed).choices)
     prove sheet.mix_for(path) == sheet.mix_for(changed)
@@ -201,6 +198,7 @@ proof fn same_setter(
   require not sheet.axis_sets(a, axis, token) and not sheet.axis_sets(b, axis, token)
   claim sheet.setter(a_mix, token) == sheet.setter(b_mix, token)
 
+  // Each setter goes by its own path, and the paths agree about every mode that sets this token.
   setter_is_last_in_effect(sheet, a, a_mix, token)
   setter_is_last_in_effect(sheet, b, b_mix, token)
   prove every mode in sheet.modes.all {
@@ -231,7 +229,6 @@ proof fn same_trail(
   claim a_steps == b_steps and a_value == b_value
 
   if start is :token(token) and sheet.meaning(a, token) is some(next) {
-    prove sheet.setter(a, token) == sheet.setter(b, token)
     same_trail(sheet, a, b, next, a_steps[1..], a_value, b_steps[1..], b_value)
   }
 }

@@ -139,7 +139,6 @@ proof fn choices_are_listed(sheet: Sheet, path: [Widget], mix: Mix) {
   prove every each: ModeInEffect {
     if is_mode_of(path, each.mode, each.depth) { listed.has(each) }
   } by {
-    prove is_in_effect(path, each.mode)
     if sheet.modes.numbers.get(each.mode) is some(number) {
       prove mix.choices.has(Choice { number, depth: each.depth })
     }
@@ -160,11 +159,6 @@ proof fn setter_is_last_in_effect(sheet: Sheet, path: [Widget], mix: Mix, token:
   }
 
   prove every choice in mix.choices { is_in_effect(path, sheet.modes.all[choice.number].name) }
-  prove every number, mode in sheet.modes.all {
-    if is_in_effect(path, mode.name) and mode.declarations.has(token) {
-      sheet.setter(mix, token) is some(last) and number <= last
-    }
-  }
 }
 
 // A path has only one mix.
@@ -173,10 +167,6 @@ proof fn same_choices(sheet: Sheet, path: [Widget], other: [Widget], a: [Choice]
     and every depth in 0..path.size { path[depth].modes == other[depth].modes }
   require sheet.are_choices_of(path, a) and sheet.are_choices_of(other, b)
   claim a == b
-
-  prove every choice: Choice {
-    sheet.is_chosen(path, choice) == sheet.is_chosen(other, choice)
-  }
 
   same_members_sorted(a, b, (x, y) => x.number < y.number)
 }

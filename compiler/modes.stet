@@ -23,9 +23,7 @@ pub fn compile_modes(blocks: [ModeBlock], tokens: Tokens, lines: LineIndex) -> M
   }
 
   var modes = Modes.new()
-  for done, block in blocks {
-    invariant are_modes(modes.all, blocks[..done], tokens.names, lines)
-
+  for block in blocks {
     if modes.numbers.has(block.name) {
       fail error_at(lines, block.offset, :duplicate_name, "there's already a mode {block.name}")
     }

@@ -35,8 +35,6 @@ pub fn first_loop(themes: [Theme], modes: [Mode]) -> Loop? {
   }
 
   for number, theme in themes {
-    invariant every earlier in 0..number { has_no_loop(themes[earlier].definitions, modes) }
-
     order = order_tokens(theme.definitions, references) catch cycle {
       return Loop { theme: number, tokens: cycle.tokens }
     }
