@@ -21,7 +21,7 @@ None.
 - Specificity is CSS's: most ids, then most classes and states, then most types.
 - The relevant states are those tested by the winning rule, or by a rule that would beat it, wherever that rule's types, ids and classes fit. So a listed state may turn out to change nothing.
 - Values are colors and sizes, and nothing else.
-- There's no limit on memory or time, since a toolkit's own maintainers write its sheets. The costs of many themes, long selector lists and deep paths, which README.md gives, are acceptable.
+- There's no limit on memory or time, since a toolkit's own maintainers write its sheets. The costs of many themes or modes, long selector lists and deep paths, which README.md gives, are acceptable.
 - Types, ids, classes and states aren't declared. A widget may have ones that the sheet never mentions, and a misspelled one in a selector just doesn't match.
 - Only the theme that's in effect has to exist. An unknown theme on an ancestor is no error if a nearer widget names another.
 - For each axis, the nearest mode on the path is in effect. Nothing switches an axis off, so a sheet that needs a way back declares an empty mode.
