@@ -15,11 +15,13 @@ None.
 9. Whatever bytes a sheet holds, it compiles or gives a compile error with a true line and column, unless memory runs out.
 10. Changing one axis's mode leaves a property's value and origin alone, unless its chain has a token that the old or the new mode sets. It never changes which rule wins, or which states are relevant.
 11. Once a sheet compiles, every mix of its themes and modes gives each property a value of its kind, with a true origin.
+12. A widget gets the same values and origins as it would if the `@pass-down` lines were blank, and the toolkit copied each such state to every widget inside the one that has it.
 
 ## Other rules
 - An inherited token takes the widget's own theme and modes. If a light window sets `color: $text`, a label in its dark dialog gets the dark theme's `$text`.
 - Specificity is CSS's: most ids, then most classes and states, then most types.
 - The relevant states are those tested by the winning rule, or by a rule that would beat it, wherever that rule's types, ids and classes fit. So a listed state may turn out to change nothing.
+- Where a state that passes down is relevant, it's relevant on each of that widget's ancestors too, whichever of them have it now.
 - Values are colors and sizes, and nothing else.
 - There's no limit on memory or time, since a toolkit's own maintainers write its sheets. The costs of many themes or modes, long selector lists and deep paths, which README.md gives, are acceptable.
 - Types, ids, classes and states aren't declared. A widget may have ones that the sheet never mentions, and a misspelled one in a selector just doesn't match.
@@ -29,15 +31,17 @@ None.
 - Only the modes that are in effect have to exist. An unknown theme is reported before an unknown mode. Of several unknown modes, it's the one whose axis the path names first, and in C++ a widget's axes count in the order of their std::map.
 - Tokens and properties may be used before they're declared. A theme or a mode can only change tokens, and can't add any.
 - A mode's name is its axis and its own name together, so one that's declared twice is blamed at its axis.
+- A state that's named in two `@pass-down` lines is a duplicate name, at the second one's name. A token, theme or property may have the same name as a state.
 - A loop's message names every mode with a setting that's a link of that loop, in the sheet's order, even if the theme or another mode has the same link. Its place is the last of those settings.
 - A sheet that isn't UTF-8 has a syntax mistake where its first invalid sequence starts. Overlong forms, surrogates and sequences that are cut short are all invalid.
 - A widget's text or a property's name that isn't UTF-8 gives a plain `style::Error`. That message and a sheet's both mention UTF-8.
-- A sheet's first mistake is reported, looking at its UTF-8 first, then syntax, tokens, each theme, each mode, loops through modes, properties and each rule. Within one of those, a name that's given twice is found first, and a cycle last.
+- A sheet's first mistake is reported, looking at its UTF-8 first, then syntax, tokens, each theme, each mode, loops through modes, properties, `@pass-down` lines and each rule. Within one of those, a name that's given twice is found first, and a cycle last.
 - In a selector, only white space outside comments means "any ancestor". The line end after a `//` comment counts, and one inside `/* */` doesn't.
 - A type or `*` with only comments between it and the piece before is a syntax mistake, at that type or `*`. So is a comment within a piece, as in `Button./* x */primary`, at the comment.
 - Wherever a comment may stand, a `/*` with no `*/` is a syntax mistake at the `/*`: "this comment is never closed". An earlier syntax mistake still comes first.
 - A line ends with LF, CR LF or CR. A byte order mark at the start is skipped, and columns count characters.
 - An explanation lists other rules from the strongest down. Only the first that lacks the right states is said to be sure of winning if it matched.
+- An explanation has a line for each state that passes down, if an ancestor has it and the widget itself doesn't, whether or not a rule tests it. It names the nearest ancestor that has the state itself. These lines are in the sheet's order, after the origin's tokens and before the other rules.
 - A size with more than three decimals is refused, even if they're zeros, and never rounded.
 - A size may have a sign, and needs digits on only one side of its point, as in `-.5px` or `+1.px`.
 - In C++, an empty id or theme means that the widget has none, and an empty mode that it names none on that axis.
