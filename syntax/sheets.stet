@@ -16,6 +16,7 @@ pub data Setting { name: Text, term: Term, offset: Size }
 pub data ThemeBlock { name: Text, parent: Text?, settings: List<Setting>, offset: Size }
 pub data ModeBlock { name: ModeName, settings: List<Setting>, offset: Size }
 pub data PropertyLine { initial: Setting, is_inherited: Bool }
+pub data PassDownLine { state: Text, offset: Size }
 pub data RuleBlock { selectors: List<Selector>, settings: List<Setting> }
 
 pub data SheetSyntax {
@@ -23,6 +24,7 @@ pub data SheetSyntax {
   themes: List<ThemeBlock> = [],
   modes: List<ModeBlock> = [],
   properties: List<PropertyLine> = [],
+  pass_downs: List<PassDownLine> = [],
   rules: List<RuleBlock> = [],
 }
 
@@ -48,8 +50,10 @@ pub fn read_sheet(source: Str) -> SheetSyntax {
         initial: read_setting(edit scanner),
         is_inherited: true,
       })
+    } else if scanner.eat_keyword("@pass-down", name_bytes) {
+      sheet.pass_downs.push(read_pass_down(edit scanner))
     } else if next == '@' {
-      fail scanner.error("expected @token, @theme, @mode, @property or @inherited")
+      fail scanner.error("expected @token, @theme, @mode, @property, @inherited or @pass-down")
     } else {
       sheet.rules.push(read_rule(edit scanner))
     }
@@ -83,6 +87,16 @@ fn read_mode(edit scanner: Scanner) -> ModeBlock {
   _ = skip_gap(edit scanner)
   name = ModeName { axis, name: read_name(edit scanner, "a mode's name") }
   ModeBlock { name, settings: read_settings(edit scanner), offset }
+}
+
+fn read_pass_down(edit scanner: Scanner) -> PassDownLine {
+  claim if succeeds { scanner.remaining() < old scanner.remaining() }
+
+  _ = skip_gap(edit scanner)
+  offset = scanner.offset()
+  state = read_name(edit scanner, "a state")
+  expect_mark(edit scanner, ";")
+  PassDownLine { state, offset }
 }
 
 fn read_rule(edit scanner: Scanner) -> RuleBlock {

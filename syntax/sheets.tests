@@ -7,6 +7,7 @@ test "each kind of item is read, in any order" {
     @token ink: /* another */ #000;
     @mode contrast /* of text */ = high \{ ink: #111 }
     @inherited color: $ink;
+    @pass-down /* for spinners */ busy ;
     @property padding: 0;
     """)
   expect sheet.tokens.map(token => token.name) == ["ink"]
@@ -14,6 +15,7 @@ test "each kind of item is read, in any order" {
   expect sheet.modes.map(mode => ("{mode.name}", mode.settings.size)) == [("contrast=high", 1)]
   expect sheet.properties.map(line => (line.initial.name, line.is_inherited))
     == [("color", true), ("padding", false)]
+  expect sheet.pass_downs.map(line => line.state) == ["busy"]
   expect sheet.rules.size == 1 and sheet.rules[0].selectors.size == 2
   expect sheet.rules[0].settings.map(setting => setting.term) == [:token("ink"), :literal(:size(2))]
 }
@@ -33,6 +35,13 @@ test "a mode needs an axis and a name, and extends nothing" {
   expect read_sheet("@mode a=b extends c \{}") fails ParseError { column: 11, .. }
 }
 
+test "a @pass-down line has one state's name, and nothing else" {
+  expect read_sheet("@pass-down {each("", ":busy", "!busy")};") fails ParseError { column: 12, .. }
+  expect read_sheet("@pass-down busy, idle;") fails ParseError { column: 16, .. }
+  expect read_sheet("@pass-downbusy;") fails ParseError { column: 1, .. }
+  expect read_sheet("A \{ @pass-down busy; }") fails ParseError { column: 5, .. }
+}
+
 test "a sheet that's cut off is refused" {
   text = each(
     "A",
@@ -50,6 +59,8 @@ test "a sheet that's cut off is refused" {
     "@mode a",
     "@mode a=",
     "@mode a=b",
+    "@pass-down",
+    "@pass-down a",
     "/* A \{}",
     "A \{ /* }",
   )

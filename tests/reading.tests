@@ -6,7 +6,7 @@ import /core/selector { Part, Selector, StateTest }
 import /core/value { Value }
 import /core/widget { ModeName }
 import /syntax/sheets {
-  ModeBlock, PropertyLine, RuleBlock, Setting, SheetSyntax, ThemeBlock, read_sheet,
+  ModeBlock, PassDownLine, PropertyLine, RuleBlock, Setting, SheetSyntax, ThemeBlock, read_sheet,
 }
 import ./drafts { one_of }
 
@@ -14,6 +14,7 @@ import ./drafts { one_of }
 const spaces: List<Text> = [" ", "\t", "\n", "\r\n", "// \{ /*\n"]
 const comments: List<Text> = ["/**/", "/* a: b; } é\n*/", "/*/ // /* **/", "/*.a*/"]
 const names: List<Text> = ["a", "B", "a-b", "_", "9", "extends", "token"]
+const keywords: List<Text> = ["@token", "@theme", "@mode", "@property", "@inherited", "@pass-down"]
 
 // Each `write_` method makes up an item, adds its text, and returns what that should be read as.
 // `places` has offsets in the text where a comment may stand.
@@ -146,7 +147,7 @@ fn Writer.write_sheet(edit self, values: [Value]) -> SheetSyntax {
       continue
     }
 
-    keyword = one_of(edit @rng, ["@token", "@theme", "@mode", "@property", "@inherited"])
+    keyword = one_of(edit @rng, keywords)
     @text.add(keyword)
     @add_gap()
     if keyword == "@theme" {
@@ -156,6 +157,13 @@ fn Writer.write_sheet(edit self, values: [Value]) -> SheetSyntax {
 
     if keyword == "@mode" {
       sheet.modes.push(@write_mode(values))
+      continue
+    }
+
+    if keyword == "@pass-down" {
+      offset = @text.size
+      sheet.pass_downs.push(PassDownLine { state: @write_name(), offset })
+      @add_mark(";")
       continue
     }
 
