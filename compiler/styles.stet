@@ -1,11 +1,11 @@
-// Compiles a sheet's properties and rules.
+// Compiles a sheet's properties, the states that pass down, and its rules.
 
 import scan { LineIndex }
 import /core/cascade { Cascade, Property, have_right_kinds }
 import /core/rules { Declaration, Rule, Rules }
 import /syntax/meaning { WrittenRule, setting_named, written_rules }
 import /syntax/selectors { selector_text }
-import /syntax/sheets { Setting, SheetSyntax }
+import /syntax/sheets { PassDownLine, Setting, SheetSyntax }
 import ./errors { error_at }
 import ./tokens { Tokens, is_numbering, number_names }
 import ./translation { are_declarations, are_properties, are_rules, declares, has_styles }
@@ -24,6 +24,7 @@ pub fn compile_styles(syntax: SheetSyntax, tokens: Tokens, lines: LineIndex) -> 
 
   prove are_properties(properties, syntax.properties, tokens.names, lines)
 
+  passed_states = compile_pass_downs(syntax.pass_downs, lines)
   var rules = Rules.new()
   for done, block in syntax.rules {
     invariant every rule in rules.all {
@@ -56,7 +57,18 @@ pub fn compile_styles(syntax: SheetSyntax, tokens: Tokens, lines: LineIndex) -> 
     }
   }
 
-  Cascade { properties, rules }
+  Cascade { properties, passed_states, rules }
+}
+
+fn compile_pass_downs(written: [PassDownLine], lines: LineIndex) -> Set<Text> {
+  var states = Set<Text>()
+  for line in written {
+    if not states.add(line.state) {
+      fail error_at(lines, line.offset, :duplicate_name, "{line.state} already passes down")
+    }
+  }
+
+  states
 }
 
 // Returns a block's declarations, by the numbers of their properties.

@@ -15,8 +15,9 @@ pub data Candidate { depth: Size, specificity: Specificity, rule: Size }
 
 pub Candidate is Ordered
 
-// A property's number is its index in `properties`.
-pub data Cascade { properties: List<Property>, rules: Rules }
+// A property's number is its index in `properties`. `passed_states` has the states that pass down,
+// in the sheet's order.
+pub data Cascade { properties: List<Property>, passed_states: Set<Text>, rules: Rules }
 
 // Says that each declaration is for a property that exists, and is of that property's kind.
 pub spec fn Cascade.has_right_kinds(self, base: Theme) -> Bool {

@@ -7,6 +7,7 @@ const sample = """
   @theme dark \{ ink: #fff8; } @theme night extends dark \{ gap: 0 }
   @mode d=compact \{ gap: 1px } @mode c = high \{ text: $ink; }
   @inherited color: $text; /* and */ @property padding: $gap;
+  @pass-down d; @pass-down e;
   A#b.c:d > *:!e B, .c \{ color: $ink; padding: -2px }
   """
 
