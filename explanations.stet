@@ -21,7 +21,9 @@ export fn Sheet.explain(self, path: [Widget], property_name: Str) -> Text fails 
     text.add("  through ${step.name}, from {source} on line {step.line}\n")
   }
 
-  for line in @rival_lines(path, number) { text.add("  {line}\n") }
+  passed = @cascade.passed_states
+  seen: [Widget] = if passed.is_empty() { path } else { pass_down(path, passed) }
+  for line in @rival_lines(seen, number) { text.add("  {line}\n") }
   states = property.depends_on.map(each => "{each.state} of {widget_text(path, each.depth)}")
   text + "  depends on {if states.is_empty() { "no state" } else { states.join(", ") }}\n"
 }

@@ -12,6 +12,7 @@ import ./compiler/translation { are_modes, has_styles, has_themes, stands_for }
 import ./core/cascade { Candidate, Cascade }
 import ./core/loops { always_ends, has_no_loop, may_refer }
 import ./core/mode { Modes, keeps_kinds }
+import ./core/passing { add_sources, pass_down }
 import ./core/precedence { applies, is_more_specific, is_relevant, is_winner }
 import ./core/rules { Declaration }
 import ./core/stability {
@@ -207,9 +208,15 @@ export fn Sheet.resolve(self, path: [Widget]) -> Style fails ResolveError {
   if path.is_empty() { fail :empty_path }
   mix = @mix_for(path)
   proof choices_are_listed(self, path, mix)
-  candidates = @cascade.candidates(path)
-  winners = @cascade.winners(path, candidates)
-  states = @cascade.relevant_states(path, candidates, winners)
+  passed = @cascade.passed_states
+  seen: [Widget] = if passed.is_empty() { path } else { pass_down(path, passed) }
+  candidates = @cascade.candidates(seen)
+  winners = @cascade.winners(seen, candidates)
+  var states = @cascade.relevant_states(seen, candidates, winners)
+  if not passed.is_empty() {
+    for edit tested in states { add_sources(edit tested, passed) }
+  }
+
   properties = List.filled_by(winners.size, property => {
     declaration = @cascade.declaration(property, winners[property])
     Trail { steps, value } = @follow(declaration.expression, mix)

@@ -22,6 +22,7 @@ pub data Setting { name: Text, term: Text, line: Int = 0 }
 pub data Theme { name: Text, parent: Text?, settings: List<Setting>, line: Int = 0 }
 pub data Mode { axis: Text, name: Text, settings: List<Setting>, line: Int = 0 }
 pub data Property { initial: Setting, is_inherited: Bool }
+pub data PassDown { state: Text, line: Int = 0 }
 pub data Block { selectors: List<List<Step>>, settings: List<Setting> }
 
 // A sheet, before it's written out as text.
@@ -30,17 +31,19 @@ pub data Draft {
   themes: List<Theme>,
   modes: List<Mode>,
   properties: List<Property>,
+  pass_downs: List<PassDown>,
   blocks: List<Block>,
 }
 
-type ItemKind = token | theme | mode | property | block
+type ItemKind = token | theme | mode | property | pass_down | block
 
-// Writes the items with their five kinds mixed together, and each setting on a line of its own.
+// Writes the items with their six kinds mixed together, and each setting on a line of its own.
 pub fn Draft.write(edit self, edit rng: Rng) -> Text {
   var kinds = @tokens.map(_ => ItemKind.token)
     + @themes.map(_ => ItemKind.theme)
     + @modes.map(_ => ItemKind.mode)
     + @properties.map(_ => ItemKind.property)
+    + @pass_downs.map(_ => ItemKind.pass_down)
     + @blocks.map(_ => ItemKind.block)
   rng.shuffle(edit kinds)
 
@@ -63,6 +66,10 @@ pub fn Draft.write(edit self, edit rng: Rng) -> Text {
         edit mode = @modes[number]
         mode.line = lines.size + 1
         write_block(edit lines, "@mode {mode.axis}={mode.name}", edit mode.settings)
+      }
+      :pass_down => {
+        lines.push("@pass-down {@pass_downs[number].state};")
+        @pass_downs[number].line = lines.size
       }
       :block => {
         heading = @blocks[number].selectors.map(steps => spelled(steps)).join(", ")
@@ -176,6 +183,7 @@ pub fn random_draft(edit rng: Rng) -> Draft {
       initial: random_setting(edit rng, name, token_names),
       is_inherited: rng.below(3) > 0,
     }),
+    pass_downs: some_of(edit rng, state_names).map(state => PassDown { state }),
     blocks: List.filled_by(rng.below(12), _ => random_block(edit rng)),
   }
 }
@@ -192,4 +200,15 @@ pub fn Draft.random_path(self, edit rng: Rng, max_size: Int) -> List<Widget> {
     theme: if rng.below(3) == 0 { one_of(edit rng, themes) } else { none },
     modes: rng.sample(modes, min(modes.size, max(0, rng.between(-3, 3)))),
   })
+}
+
+// Does what a toolkit would have to without the `@pass-down` lines.
+pub fn Draft.copy_states(self, take path: List<Widget>) -> List<Widget> {
+  for line in @pass_downs {
+    for depth in 1..path.size {
+      if path[depth - 1].states.has(line.state) { path[depth].states.push_unique(line.state) }
+    }
+  }
+
+  path
 }

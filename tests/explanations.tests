@@ -4,7 +4,7 @@
 import random
 import /core/widget { Widget }
 import /style_resolver { Origin, Sheet }
-import ./drafts { random_draft, state_names }
+import ./drafts { Draft, random_draft, state_names }
 import ./helpers { selector_of }
 
 // A rule as an explanation names it, with the depth of the widget that it's tried on.
@@ -20,7 +20,9 @@ fn rival_in(line: Str) -> Rival? {
   }
 }
 
-fn Rival.matches(self, path: [Widget]) -> Bool { selector_of(@selector).matches(path, @depth) }
+fn Rival.matches(self, draft: Draft, path: [Widget]) -> Bool {
+  selector_of(@selector).matches(draft.copy_states(path), @depth)
+}
 
 fn Rival.is_origin(self, origin: Origin) -> Bool {
   origin.line == @line
@@ -55,10 +57,10 @@ test "a rule that's said to win if it matched does so, in whatever states it mat
     for line in sheet.explain(path, property.initial.name).lines() {
       rival = rival_in(line) else continue
       would_win = line.contains("would win")
-      expect rival.matches(path) == not would_win
+      expect rival.matches(draft, path) == not would_win
       if not would_win { continue }
 
-      for other in others.filter(each => rival.matches(each)) {
+      for other in others.filter(each => rival.matches(draft, each)) {
         origin = sheet.resolve(other).properties[number].origin
         is_excused = line.ends_with("unless a stronger rule matched too")
           and stronger.any(each => each.is_origin(origin))

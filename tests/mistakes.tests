@@ -4,8 +4,8 @@ import random { Rng }
 import /compiler/errors { CompileError, Problem }
 import /style_resolver { Sheet }
 import ./drafts {
-  Draft, Setting, axis_names, mode_names, one_of, property_names, random_draft, random_setting,
-  token_names,
+  Draft, PassDown, Setting, axis_names, mode_names, one_of, property_names, random_draft,
+  random_setting, state_names, token_names,
 }
 import ./comparison { expect_model_style }
 import ./model { first_looping_theme, follow, is_on_loop, links_in }
@@ -109,6 +109,12 @@ fn first_mistakes(draft: Draft) -> List<Mistake> {
   in_properties = name_mistakes(draft, properties)
   if not in_properties.is_empty() { return in_properties }
 
+  for at, each in draft.pass_downs {
+    if draft.pass_downs[..at].any(earlier => earlier.state == each.state) {
+      return [Mistake { problem: :duplicate_name, line: each.line }]
+    }
+  }
+
   draft.blocks
       .map(block => block_mistakes(draft, block.settings, properties))
       .first_where(found => not found.is_empty())
@@ -139,7 +145,7 @@ fn disturb_one_of(edit rng: Rng, edit settings: List<Setting>, names: [Text]) {
 }
 
 fn disturb(edit rng: Rng, edit draft: Draft) {
-  part = rng.below(11)
+  part = rng.below(12)
   if part < 3 and not draft.blocks.is_empty() {
     at = rng.below(draft.blocks.size)
     disturb_one_of(edit rng, edit draft.blocks[at].settings, property_names)
@@ -154,6 +160,8 @@ fn disturb(edit rng: Rng, edit draft: Draft) {
   } else if part == 6 {
     at = rng.below(draft.properties.size)
     disturb_setting(edit rng, edit draft.properties[at].initial, property_names)
+  } else if part == 11 {
+    draft.pass_downs.push(PassDown { state: one_of(edit rng, state_names) })
   } else if part > 7 and not draft.modes.is_empty() {
     at = rng.below(draft.modes.size)
     match rng.below(6) {

@@ -4,15 +4,25 @@
 import /core/widget { Widget }
 import ./drafts { Draft, Mode, Property, Setting, Step }
 
-fn passes(test: (Text, Text), widget: Widget) -> Bool {
+fn has_name(test: (Text, Text), widget: Widget) -> Bool {
   (sigil, name) = test
   match sigil {
     "" => widget.type_name == name
     "#" => widget.id == name
-    "." => widget.classes.has(name)
-    ":" => widget.states.has(name)
-    else => not widget.states.has(name)
+    else => widget.classes.has(name)
   }
+}
+
+// Lists the depths of the widgets that can switch a state on for the one at `depth`.
+fn switches(draft: Draft, state: Str, depth: Int) -> List<Int> {
+  if not draft.pass_downs.any(line => line.state == state) { return [depth] }
+  List.filled_by(depth + 1, at => at)
+}
+
+fn passes(draft: Draft, test: (Text, Text), path: [Widget], depth: Int) -> Bool {
+  if not is_state(test) { return has_name(test, path[depth]) }
+  (sigil, state) = test
+  switches(draft, state, depth).any(at => path[at].states.has(state)) == (sigil == ":")
 }
 
 fn is_state(test: (Text, Text)) -> Bool { test.0.starts_with(":") }
@@ -20,7 +30,7 @@ fn is_state(test: (Text, Text)) -> Bool { test.0.starts_with(":") }
 // Lists every way to give each step a depth, whatever the states are.
 fn placements(steps: [Step], path: [Widget], depth: Int) -> List<List<Int>> {
   last = steps[steps.size - 1]
-  if not last.tests.all(test => is_state(test) or passes(test, path[depth])) { return [] }
+  if not last.tests.all(test => is_state(test) or has_name(test, path[depth])) { return [] }
   if steps.size == 1 { return [[depth]] }
 
   var found = List<List<Int>>()
@@ -32,9 +42,11 @@ fn placements(steps: [Step], path: [Widget], depth: Int) -> List<List<Int>> {
   found
 }
 
-fn is_match(steps: [Step], path: [Widget], depth: Int) -> Bool {
+fn is_match(draft: Draft, steps: [Step], path: [Widget], depth: Int) -> Bool {
   placements(steps, path, depth).any(depths => {
-    every at in 0..depths.size { steps[at].tests.all(test => passes(test, path[depths[at]])) }
+    every at in 0..depths.size {
+      steps[at].tests.all(test => passes(draft, test, path, depths[at]))
+    }
   })
 }
 
@@ -88,11 +100,13 @@ fn attempts(draft: Draft, path: [Widget], property: Property) -> List<Attempt> {
   found.sorted_by(each => (-each.depth, -weight(each.steps), -each.number))
 }
 
-fn Attempt.states(self, path: [Widget]) -> List<(Int, Text)> {
+fn Attempt.states(self, draft: Draft, path: [Widget]) -> List<(Int, Text)> {
   var states = List<(Int, Text)>()
   for depths in placements(@steps, path, @depth) {
     for at, step in @steps {
-      for test in step.tests.filter(is_state) { states.push((depths[at], test.1)) }
+      for test in step.tests.filter(is_state) {
+        for depth in switches(draft, test.1, depths[at]) { states.push((depth, test.1)) }
+      }
     }
   }
 
@@ -206,8 +220,8 @@ pub data Answer {
 pub fn answer(draft: Draft, path: [Widget], property: Property) -> Answer {
   var states = Set<(Int, Text)>(), setting = property.initial, rule: (Text, Int, Int)? = none
   for attempt in attempts(draft, path, property) {
-    states.extend(attempt.states(path))
-    if is_match(attempt.steps, path, attempt.depth) {
+    states.extend(attempt.states(draft, path))
+    if is_match(draft, attempt.steps, path, attempt.depth) {
       setting = attempt.setting
       rule = (printed(attempt.steps), attempt.depth, attempt.number)
       break
@@ -224,7 +238,7 @@ fn rival_lines(draft: Draft, path: [Widget], property: Property) -> List<Text> {
   for attempt in attempts(draft, path, property) {
     rival = "`{printed(attempt.steps)}` on line {attempt.setting.line}"
     widget = label(path, attempt.depth)
-    if not is_match(attempt.steps, path, attempt.depth) {
+    if not is_match(draft, attempt.steps, path, attempt.depth) {
       if winner is none and not placements(attempt.steps, path, attempt.depth).is_empty() {
         ending = if lines.size > 0 { ", unless a stronger rule matched too" } else { "" }
         lines.push("{rival} would win if states made it match {widget}{ending}")

@@ -1,7 +1,10 @@
 // States that pass down.
 
+import random
 import /compiler/errors { CompileError }
 import /style_resolver { Sheet }
+import ./drafts { random_draft }
+import ./helpers { path_of }
 
 const sample = """
   @token gray: #9aa0a6;
@@ -41,4 +44,61 @@ test "a state that's named twice comes after a property's mistake, and before a 
   added = "A \{ border: 0; border: 0 }\n@pass-down disabled;"
   expect sheet_with(added) fails CompileError { line: 14, .. }
   expect sheet_with("{added}\n@property p: $lost;") fails CompileError { line: 15, .. }
+}
+
+// Returns the background, border and color, each with the line and the depth of its rule.
+fn look(sheet: Sheet, widgets: Str) -> List<Text> {
+  sheet.resolve(path_of(widgets)).properties.map(property => {
+    rule = property.origin.rule else return "{property.value}"
+    "{property.value} by {property.origin.line} at {rule.depth}"
+  })
+}
+
+test "a button in a disabled panel looks disabled, even under the pointer" {
+  widgets = "Window Panel:disabled Button:hover"
+  expect look(sheet_with(""), widgets) == ["#9aa0a6 by 8 at 2", "0px", "#202124"]
+  expect look(Sheet.compile(sample), widgets) == ["#1a73e8 by 7 at 2", "0px", "#202124"]
+}
+
+test "other states don't pass down" {
+  expect look(sheet_with(""), "Window Panel:hover Button") == ["#ffffff", "0px", "#202124"]
+}
+
+test "a state passes to every part of a selector, and to an ancestor that gives a property" {
+  expect look(sheet_with(""), "Window Panel:disabled Row Button")
+    == ["#9aa0a6 by 8 at 3", "1px by 9 at 3", "#9aa0a6 by 10 at 2"]
+  expect look(sheet_with(""), "Window:disabled Panel Row Button")
+    == ["#9aa0a6 by 8 at 3", "2px by 11 at 3", "#9aa0a6 by 10 at 2"]
+}
+
+test "a state never passes up" {
+  expect look(sheet_with(""), "Window Row Button:disabled")
+    == ["#9aa0a6 by 8 at 2", "0px", "#202124"]
+}
+
+test "a state that passes down is relevant where it's tested and above, but not below" {
+  sheet = sheet_with("@pass-down busy;")
+  style = sheet.resolve(path_of("Dialog Panel{each("", ":disabled")} Row Button"))
+  reports = style.properties.map(property => {
+    property.depends_on.map(each => "{each.depth}:{each.state}").join(" ")
+  })
+
+  expect reports == [
+    "0:disabled 1:disabled 2:disabled 3:disabled 3:hover",
+    "0:disabled 1:disabled 2:disabled",
+    "0:disabled 1:disabled 2:disabled",
+  ]
+}
+
+test "values and origins are as they'd be if the toolkit copied the states" (seed: u64) {
+  var rng = random.new(seed), draft = random_draft(edit rng)
+  source = draft.write(edit rng)
+  blanked = source.lines().map(line => if line.starts_with("@pass-down") { "" } else { line })
+  sheet = Sheet.compile(source)
+  plain = Sheet.compile(blanked.join("\n"))
+  for _ in 0..10 {
+    path = draft.random_path(edit rng, 7)
+    expect sheet.resolve(path).properties.map(each => (each.value, each.origin))
+      == plain.resolve(draft.copy_states(path)).properties.map(each => (each.value, each.origin))
+  }
 }
