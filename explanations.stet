@@ -22,6 +22,7 @@ export fn Sheet.explain(self, path: [Widget], property_name: Str) -> Text fails 
   }
 
   passed = @cascade.passed_states
+  for line in passing_lines(path, passed) { text.add("  {line}\n") }
   seen: [Widget] = if passed.is_empty() { path } else { pass_down(path, passed) }
   for line in @rival_lines(seen, number) { text.add("  {line}\n") }
   states = property.depends_on.map(each => "{each.state} of {widget_text(path, each.depth)}")
@@ -37,6 +38,15 @@ fn origin_text(origin: Origin, path: [Widget]) -> Text {
 }
 
 fn widget_text(path: [Widget], depth: Size) -> Text { "{path[depth].type_name}[{depth}]" }
+
+// Names the nearest widget that has each passed state, unless that's the path's last one.
+fn passing_lines(path: [Widget], passed: Set<Text>) -> List<Text> {
+  passed.filter_map(state => {
+    depth = try path.find_last_where(widget => widget.states.has(state))
+    if depth == path.size - 1 { return none }
+    "{state} passes down from {widget_text(path, depth)}"
+  })
+}
 
 // Describes, from the strongest down, the rules that outrank the winner but lack the right states,
 // and those that match but lose.

@@ -284,6 +284,14 @@ pub fn explanation(draft: Draft, path: [Widget], property: Property) -> Text {
     lines.push("through ${token}, from {owner} on line {line}")
   }
 
+  for each in draft.pass_downs {
+    holders =
+      switches(draft, each.state, path.size - 1).filter(depth => path[depth].states.has(each.state))
+    if not holders.has(path.size - 1) and holders.max() is some(nearest) {
+      lines.push("{each.state} passes down from {label(path, nearest)}")
+    }
+  }
+
   lines.append(rival_lines(draft, path, property))
   states = found.states.map(((depth, state)) => "{state} of {label(path, depth)}")
   lines.push(

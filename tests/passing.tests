@@ -102,3 +102,31 @@ test "values and origins are as they'd be if the toolkit copied the states" (see
       == plain.resolve(draft.copy_states(path)).properties.map(each => (each.value, each.origin))
   }
 }
+
+test "an explanation names the nearest ancestor with the state, unless the widget has it too" {
+  widgets = "Window:disabled@dark Panel:disabled Dialog+contrast=high Button"
+  expected = """
+    background is #444444 in theme dark with contrast=high from Dialog[2]
+      set by `Button:disabled` on line 8
+      through $gray, from mode contrast=high on line 3
+      disabled passes down from Panel[1]
+      `Button:hover:!disabled` on line 7 would win if states made it match Button[3]
+      depends on disabled of Window[0], disabled of Panel[1], disabled of Dialog[2], disabled of Button[3], hover of Button[3]
+
+    """
+  expect sheet_with("").explain(path_of(widgets), "background") == expected
+  expect sheet_with("").explain(path_of("{widgets}:disabled"), "background")
+    == expected.replace("  disabled passes down from Panel[1]\n", "")
+}
+
+test "an explanation lists passed states in the sheet's order, even those that no rule tests" {
+  path = path_of("Window:busy Panel:disabled Label")
+  expect sheet_with("@pass-down busy;").explain(path, "color") == """
+    color is #202124 in theme base
+      no rule applies, so it has its initial value from line 6
+      disabled passes down from Panel[1]
+      busy passes down from Window[0]
+      depends on no state
+
+    """
+}
