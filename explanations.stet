@@ -41,8 +41,15 @@ fn widget_text(path: [Widget], depth: Size) -> Text { "{path[depth].type_name}[{
 
 // Names the nearest widget that has each passed state, unless that's the path's last one.
 fn passing_lines(path: [Widget], passed: Set<Text>) -> List<Text> {
+  if passed.is_empty() { return [] }
+
+  var nearest = Map<Str, Size>()
+  for depth, widget in path {
+    for state in widget.states { nearest[state] = depth }
+  }
+
   passed.filter_map(state => {
-    depth = try path.find_last_where(widget => widget.states.has(state))
+    depth = try nearest.get(state)
     if depth == path.size - 1 { return none }
     "{state} passes down from {widget_text(path, depth)}"
   })

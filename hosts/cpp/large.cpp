@@ -49,11 +49,14 @@ static bool resolves_a_design_system() {
     }
     path[0].theme = pick("m", 20);
   }
-  return timed("Resolve 10,000 widgets, each 12 deep", [&] {
+  auto resolve_all = [&] {
     return std::all_of(paths.begin(), paths.end(), [&](const style::Path &path) {
       return sheet->resolve(path).properties.size() == 40;
     });
-  });
+  };
+  bool is_right = timed("Resolve 10,000 widgets, each 12 deep", resolve_all);
+  sheet.emplace(source + "@pass-down s0; @pass-down s1;");
+  return timed("The same, with two states that pass down", resolve_all) && is_right;
 }
 
 static std::string token_chain(const char *last) {
@@ -147,6 +150,26 @@ static bool refuses_a_long_loop_of_modes() try {
   return error.problem == style::Problem::token_cycle && error.line == 100000;
 }
 
+// The rule tests the state at every depth, and each of those depends on all that are above it.
+static bool passes_a_state_down_a_deep_path() {
+  style::Sheet sheet("@pass-down busy; @inherited p: 7px; Row:!busy { p: 1px }");
+  style::Path path(2000, {"Row"});
+  path[0] = {"Root", "", {}, {"busy"}};
+  style::Style style = sheet.resolve(path);
+  return style.at("p").pixels() == 7 && style.relevant_states.size() == 2000;
+}
+
+static bool passes_many_states_down() {
+  std::string source = "@property p: 0; Row:s99999 { p: 7px }\n";
+  style::Path path(12, {"Row"});
+  for (int i = 0; i < 100000; i++) {
+    source += "@pass-down s" + to_string(i) + ";\n";
+    path[0].states.push_back("s" + to_string(i));
+  }
+  std::string text = style::Sheet(source).explain(path, "p");
+  return text.rfind("p is 7px", 0) == 0 && std::count(text.begin(), text.end(), '\n') == 100003;
+}
+
 int main() {
   bool is_right = resolves_a_design_system();
   is_right &= timed("A chain of 200,000 tokens", follows_a_long_chain);
@@ -157,5 +180,7 @@ int main() {
   is_right &= timed("30 axes of 3 modes, with 20 themes", mixes_many_axes);
   is_right &= timed("A chain through 5,000 modes", follows_a_chain_of_modes);
   is_right &= timed("A loop through 100,000 modes", refuses_a_long_loop_of_modes);
+  is_right &= timed("A state that passes down 2,000 deep", passes_a_state_down_a_deep_path);
+  is_right &= timed("100,000 states that pass down", passes_many_states_down);
   return is_right ? 0 : 1;
 }

@@ -86,9 +86,20 @@ static void any_call_can_run_out_anywhere() {
   run_out_everywhere([&] { return thrown<style::Error>([&] { sheet.resolve(garbled); }); });
 }
 
+static void passing_a_state_down_can_run_out_anywhere() {
+  const char source[] = "@pass-down busy; @property padding: 0; Button:busy { padding: 2px }";
+  const style::Path path = {{"Dialog", "", {}, {"busy"}}, {"Button"}};
+  const std::string explanation = style::Sheet(source).explain(path, "padding");
+
+  run_out_everywhere([&] { return style::Sheet(source).resolve(path).at("padding").pixels() == 2; });
+  run_out_everywhere([&] { return style::Sheet(source).explain(path, "padding") == explanation; });
+  run_out_everywhere([&] { return thrown<style::CompileError>([] { style::Sheet("@pass-down a; @pass-down a;"); }); });
+}
+
 int main() {
   static const style_resolver_Allocator allocator = {allocate, allocate_zeros, resize, release};
   style_resolver_use_allocator(&allocator);
   any_call_can_run_out_anywhere();
+  passing_a_state_down_can_run_out_anywhere();
   a_sheet_that_is_too_large_leaves_nothing_behind();
 }

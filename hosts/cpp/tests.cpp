@@ -57,6 +57,19 @@ static void modes_cross_and_outlive_the_sheet() {
   EXPECT(error && error->what() == std::string("there's no mode density=tiny"));
 }
 
+static void disabling_a_panel_restyles_what_is_in_it() {
+  style::Sheet sheet("@pass-down disabled; @property border: 0; Button:disabled { border: 1px }");
+  style::Path own = {{"Window"}, {"Panel"}, {"Button", "", {}, {"hover"}}};
+  style::Style live = sheet.resolve(own);
+  EXPECT(live.at("border").pixels() == 0);
+  EXPECT(live.needs_restyle(0, "disabled") && live.needs_restyle(1, "disabled"));
+
+  own[1].states = {"disabled"};
+  style::Style disabled = sheet.resolve(own);
+  EXPECT(disabled.at("border").pixels() == 1 && disabled.at("border").origin.rule->depth == 2);
+  EXPECT(disabled.needs_restyle(1, "disabled") && !disabled.needs_restyle(2, "hover"));
+}
+
 static void a_refused_sheet_throws() {
   auto error = thrown<style::CompileError>([] { style::Sheet("@token a: 0;\n@theme t { a: $a }"); });
   EXPECT(error && error->problem == style::Problem::token_cycle && error->line == 2 && error->column == 12);
@@ -98,6 +111,7 @@ static void threads_share_a_sheet() {
 int main() {
   every_field_crosses_and_outlives_the_sheet();
   modes_cross_and_outlive_the_sheet();
+  disabling_a_panel_restyles_what_is_in_it();
   a_refused_sheet_throws();
   a_refused_path_throws_and_leaves_the_sheet_usable();
   threads_share_a_sheet();
