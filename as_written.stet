@@ -68,12 +68,25 @@ pub proof fn modes_are_as_written(source: [u8], path: [Widget]) {
   }
 }
 
+// **Selectors see a widget's own states, and those of its ancestors that a `@pass-down` line
+// names.**
+pub proof fn states_are_as_written(source: [u8], path: [Widget], state: Text) {
+  claim if read_sheet(plain_text(source)) returns syntax and Sheet.compile(source) returns sheet {
+    seen = sheet.as_seen(path)
+    is_named = any line in syntax.pass_downs { line.state == state }
+    differ_only_in_states(path, seen) and every depth in 0..path.size {
+      seen[depth].states.has(state)
+        == any at in 0..=depth { path[at].states.has(state) and (at == depth or is_named) }
+    }
+  }
+}
+
 // **Each property comes from the rule that has to win,** and its origin says so.
 pub proof fn style_is_as_written(source: [u8], path: [Widget]) {
   claim if read_sheet(plain_text(source)) returns syntax
       and Sheet.compile(source) returns sheet
       and sheet.resolve(path) returns style {
-    is_right_style(syntax, LineIndex.new(plain_text(source)), path, style)
+    is_right_style(syntax, LineIndex.new(plain_text(source)), path, sheet.as_seen(path), style)
   }
 
   claim if read_sheet(plain_text(source)) returns syntax
@@ -93,33 +106,36 @@ pub proof fn style_is_as_written(source: [u8], path: [Widget]) {
     lines = LineIndex.new(plain_text(source))
     mix = sheet.mix_for(path)
     theme = mix.theme
+    seen = sheet.as_seen(path)
     prove sheet.is_compiled_from(syntax, lines)
     prove theme < sheet.tokens.themes.size
     prove every property, resolved in style.properties {
-      sheet.is_decided(path, property, resolved)
+      sheet.is_decided(seen, property, resolved)
     }
 
     prove every property, resolved in style.properties { sheet.is_traced(mix, property, resolved) }
 
     prove every property, resolved in style.properties {
-      is_right_property(syntax, lines, path, theme, syntax.properties[property], resolved)
+      is_right_property(syntax, lines, path, seen, theme, syntax.properties[property], resolved)
     } by {
-      property_is_as_written(sheet, syntax, lines, path, mix, property, resolved)
+      property_is_as_written(sheet, syntax, lines, path, seen, mix, property, resolved)
     }
   }
 }
 
+// The theme and the modes go by `path`, and the rules by `seen`.
 spec fn is_right_style(
   syntax: SheetSyntax,
   lines: LineIndex,
   path: [Widget],
+  seen: [Widget],
   style: Style,
 ) -> Bool {
   is_theme_of(path, style.theme)
     and style.properties.size == syntax.properties.size
     and any theme in 0..=syntax.themes.size {
       theme_name(syntax, theme) == style.theme and every number, resolved in style.properties {
-        is_right_property(syntax, lines, path, theme, syntax.properties[number], resolved)
+        is_right_property(syntax, lines, path, seen, theme, syntax.properties[number], resolved)
       }
     }
 }
@@ -128,6 +144,7 @@ spec fn is_right_property(
   syntax: SheetSyntax,
   lines: LineIndex,
   path: [Widget],
+  seen: [Widget],
   theme: Int,
   property: PropertyLine,
   resolved: ResolvedProperty,
@@ -135,7 +152,7 @@ spec fn is_right_property(
   rules = written_rules(syntax.rules)
   origin = resolved.origin
   resolved.name == property.initial.name
-    and is_right_rule(rules, path, property, origin.rule)
+    and is_right_rule(rules, seen, property, origin.rule)
     and setting_of(rules, property, origin.rule) is some(setting)
     and origin.line == lines.line_at(setting.offset)
     and is_right_trail(syntax, lines, path, theme, setting.term, origin.tokens, resolved.value)
@@ -216,25 +233,34 @@ proof fn property_is_as_written(
   syntax: SheetSyntax,
   lines: LineIndex,
   path: [Widget],
+  seen: [Widget],
   mix: Mix,
   property: Size,
   resolved: ResolvedProperty,
 ) {
   require sheet.is_compiled_from(syntax, lines) and sheet.is_mix_of(path, mix)
-  require sheet.is_decided(path, property, resolved) and sheet.is_traced(mix, property, resolved)
-  claim is_right_property(syntax, lines, path, mix.theme, syntax.properties[property], resolved)
+  require sheet.is_decided(seen, property, resolved) and sheet.is_traced(mix, property, resolved)
+  claim is_right_property(
+    syntax,
+    lines,
+    path,
+    seen,
+    mix.theme,
+    syntax.properties[property],
+    resolved,
+  )
 
   rules = written_rules(syntax.rules)
   written = syntax.properties[property]
 
   // The written rules apply just where the compiled ones do.
-  prove every depth in 0..path.size {
+  prove every depth in 0..seen.size {
     every number, rule in rules {
-      rule.applies(path, depth, written) == applies(sheet.cascade, path, property, depth, number)
+      rule.applies(seen, depth, written) == applies(sheet.cascade, seen, property, depth, number)
     }
   }
 
-  prove is_right_rule(rules, path, written, resolved.origin.rule)
+  prove is_right_rule(rules, seen, written, resolved.origin.rule)
   if setting_of(rules, written, resolved.origin.rule) is some(setting)
       and sheet.declaration_of(property, resolved.origin) is some(declaration) {
     trail_is_as_written(

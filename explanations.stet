@@ -45,6 +45,8 @@ fn passing_lines(path: [Widget], passed: Set<Text>) -> List<Text> {
 
   var nearest = Map<Str, Size>()
   for depth, widget in path {
+    invariant every _, at in nearest { at < path.size }
+
     for state in widget.states { nearest[state] = depth }
   }
 

@@ -30,10 +30,12 @@ pub proof fn unreported_states_change_nothing(sheet: Sheet, path: [Widget], chan
           == sheet.winner_of(after.properties[property].origin)
       }
     } by {
-      same_winner(
+      same_winner_as_seen(
         sheet.cascade,
         path,
         changed,
+        sheet.as_seen(path),
+        sheet.as_seen(changed),
         property,
         sheet.winner_of(before.properties[property].origin),
         sheet.winner_of(after.properties[property].origin),
@@ -65,7 +67,97 @@ pub proof fn unreported_states_change_no_report(
       and property < before.properties.size {
     unreported_states_change_nothing(sheet, path, changed)
     winner = sheet.winner_of(before.properties[property].origin)
-    same_relevance(sheet.cascade, path, changed, property, winner, state)
+    same_report(sheet.cascade, sheet.as_seen(path), sheet.as_seen(changed), property, winner, state)
+  }
+}
+
+// **Passing states down gives the values and origins that copying them would,** in a sheet that's
+// the same but passes none down.
+pub proof fn passing_down_is_like_copying(
+  sheet: Sheet,
+  plain: Sheet,
+  path: [Widget],
+  copied: [Widget],
+  property: Size,
+) {
+  require differ_only_in_passing(sheet, plain) and plain.cascade.passed_states.is_empty()
+  require is_passed_down(path, sheet.cascade.passed_states, copied)
+  claim sheet.can_resolve(path) == plain.can_resolve(copied)
+  claim if sheet.resolve(path) returns passing
+      and plain.resolve(copied) returns copying
+      and property < passing.properties.size {
+    looks_the_same(passing.properties[property], copying.properties[property])
+  }
+
+  if sheet.resolve(path) returns passing
+      and plain.resolve(copied) returns copying
+      and property < passing.properties.size {
+    own = passing.properties[property]
+    other = copying.properties[property]
+    mix = sheet.mix_for(path)
+    same_choices(sheet, path, copied, mix.choices, plain.mix_for(copied).choices)
+    prove mix == plain.mix_for(copied)
+    prove identical(plain.as_seen(copied), copied)
+    winner_ignores_passing(plain, sheet, copied, property, plain.winner_of(other.origin))
+    same_winner(
+      sheet.cascade,
+      sheet.as_seen(path),
+      copied,
+      property,
+      sheet.winner_of(own.origin),
+      plain.winner_of(other.origin),
+    )
+    prove own.origin.rule == other.origin.rule
+    if sheet.declaration_of(property, own.origin) is some(declaration) {
+      start = declaration.expression
+      trail_ignores_passing(plain, sheet, mix, start, other.origin.tokens, other.value)
+      same_trail(
+        sheet, mix, mix, start, own.origin.tokens, own.value, other.origin.tokens, other.value,
+      )
+    }
+  }
+}
+
+spec fn differ_only_in_passing(a: Sheet, b: Sheet) -> Bool {
+  identical(a.tokens, b.tokens)
+    and identical(a.modes, b.modes)
+    and identical(a.cascade.properties, b.cascade.properties)
+    and identical(a.cascade.rules, b.cascade.rules)
+}
+
+proof fn winner_ignores_passing(
+  a: Sheet,
+  b: Sheet,
+  seen: [Widget],
+  property: Size,
+  winner: Candidate?,
+) {
+  require differ_only_in_passing(a, b) and is_winner(a.cascade, seen, property, winner)
+  claim is_winner(b.cascade, seen, property, winner)
+
+  prove every depth in 0..seen.size {
+    every rule in 0..a.cascade.rules.all.size {
+      applies(a.cascade, seen, property, depth, rule)
+          == applies(b.cascade, seen, property, depth, rule)
+        and loses_to(a.cascade, depth, rule, winner) == loses_to(b.cascade, depth, rule, winner)
+    }
+  }
+}
+
+proof fn trail_ignores_passing(
+  a: Sheet,
+  b: Sheet,
+  mix: Mix,
+  start: Expression,
+  steps: [TokenStep],
+  value: Value,
+) {
+  decreases steps.size
+  require differ_only_in_passing(a, b) and a.is_trail(mix, start, steps, :literal(value))
+  claim b.is_trail(mix, start, steps, :literal(value))
+
+  if steps.size > 0 and start is :token(token) and a.meaning(mix, token) is some(next) {
+    trail_ignores_passing(a, b, mix, next, steps[1..], value)
   }
 }
 
@@ -91,15 +183,17 @@ pub proof fn modes_change_no_rule(
         and property.depends_on.has(state) == after.properties[number].depends_on.has(state)
     } by {
       winner = sheet.winner_of(property.origin)
-      same_winner(
+      same_winner_as_seen(
         sheet.cascade,
         path,
         changed,
+        sheet.as_seen(path),
+        sheet.as_seen(changed),
         number,
         winner,
         sheet.winner_of(after.properties[number].origin),
       )
-      same_relevance(sheet.cascade, path, changed, number, winner, state)
+      same_report(sheet.cascade, sheet.as_seen(path), sheet.as_seen(changed), number, winner, state)
     }
   }
 }
@@ -129,10 +223,12 @@ pub proof fn a_mode_changes_only_its_tokens(
       and property < before.properties.size {
     former = before.properties[property]
     latter = after.properties[property]
-    same_winner(
+    same_winner_as_seen(
       sheet.cascade,
       path,
       changed,
+      sheet.as_seen(path),
+      sheet.as_seen(changed),
       property,
       sheet.winner_of(former.origin),
       sheet.winner_of(latter.origin),

@@ -8,15 +8,18 @@ import ./compiler/errors { CompileError, error_at }
 import ./compiler/modes { compile_modes }
 import ./compiler/styles { compile_styles }
 import ./compiler/tokens { Tokens, compile_tokens }
-import ./compiler/translation { are_modes, has_styles, has_themes, stands_for }
+import ./compiler/translation { are_modes, are_passed_states, has_styles, has_themes, stands_for }
 import ./core/cascade { Candidate, Cascade }
 import ./core/loops { always_ends, has_no_loop, may_refer }
 import ./core/mode { Modes, keeps_kinds }
-import ./core/passing { add_sources, pass_down }
-import ./core/precedence { applies, is_more_specific, is_relevant, is_winner }
+import ./core/passing { is_passed_down, pass_down }
+import ./core/precedence {
+  applies, is_more_specific, is_relevant, is_reported, is_winner, loses_to,
+}
 import ./core/rules { Declaration }
 import ./core/stability {
-  agree_on, differ_only_in_modes, differ_only_in_states, same_relevance, same_winner,
+  agree_on, differ_only_in_modes, differ_only_in_states, same_report, same_winner,
+  same_winner_as_seen,
 }
 import ./core/theme { Expression, Theme, leads_to, same_value }
 import ./core/value { Value }
@@ -150,7 +153,7 @@ export fn Sheet.resolve(self, path: [Widget]) -> Style fails ResolveError {
   // **The most specific matching rule wins.**
   claim if succeeds {
     every property in 0..result.properties.size {
-      @is_decided(path, property, result.properties[property])
+      @is_decided(@as_seen(path), property, result.properties[property])
     }
   }
 
@@ -189,12 +192,13 @@ export fn Sheet.resolve(self, path: [Widget]) -> Style fails ResolveError {
     }
   }
 
-  // A state is only reported if the winner tests it, or a rule that would beat the winner does.
+  // A state is only reported if the winner tests it, or a rule that would beat the winner does,
+  // on its own widget or on one that it passes down to.
   claim if succeeds {
     every property, resolved in result.properties {
       every state in resolved.depends_on {
         state.depth < path.size
-          and is_relevant(@cascade, path, property, @winner_of(resolved.origin), state)
+          and is_reported(@cascade, @as_seen(path), property, @winner_of(resolved.origin), state)
       }
     }
   }
@@ -210,13 +214,10 @@ export fn Sheet.resolve(self, path: [Widget]) -> Style fails ResolveError {
   proof choices_are_listed(self, path, mix)
   passed = @cascade.passed_states
   seen: [Widget] = if passed.is_empty() { path } else { pass_down(path, passed) }
+  prove identical(seen, @as_seen(path))
   candidates = @cascade.candidates(seen)
   winners = @cascade.winners(seen, candidates)
-  var states = @cascade.relevant_states(seen, candidates, winners)
-  if not passed.is_empty() {
-    for edit tested in states { add_sources(edit tested, passed) }
-  }
-
+  states = @cascade.reported_states(seen, candidates, winners)
   properties = List.filled_by(winners.size, property => {
     declaration = @cascade.declaration(property, winners[property])
     Trail { steps, value } = @follow(declaration.expression, mix)
@@ -227,6 +228,12 @@ export fn Sheet.resolve(self, path: [Widget]) -> Style fails ResolveError {
       depends_on: in_order(states[property]),
     }
   })
+
+  prove every property, resolved in properties {
+    every state in states[property] { resolved.depends_on.has(state) }
+  }
+
+  prove every property, resolved in properties { @winner_of(resolved.origin) == winners[property] }
 
   Style {
     theme: @tokens.theme_names[mix.theme],
@@ -256,6 +263,13 @@ fn union_of(sets: [Set<WidgetState>]) -> Set<WidgetState> {
   union
 }
 
+// Returns the path that the sheet's selectors are matched against.
+spec fn Sheet.as_seen(self, path: [Widget]) -> [Widget] {
+  claim is_passed_down(path, @cascade.passed_states, result)
+
+  if @cascade.passed_states.is_empty() { path } else { pass_down(path, @cascade.passed_states) }
+}
+
 spec fn Sheet.can_resolve(self, path: [Widget]) -> Bool {
   path.size > 0
     and @has_modes_of(path)
@@ -267,7 +281,7 @@ spec fn Sheet.can_resolve(self, path: [Widget]) -> Bool {
 spec fn Sheet.is_decided(self, path: [Widget], property: Int, resolved: ResolvedProperty) -> Bool {
   winner = @winner_of(resolved.origin)
   is_winner(@cascade, path, property, winner) and every state: WidgetState {
-    if is_relevant(@cascade, path, property, winner, state) { resolved.depends_on.has(state) }
+    if is_reported(@cascade, path, property, winner, state) { resolved.depends_on.has(state) }
   }
 }
 

@@ -8,7 +8,9 @@ import /syntax/selectors { selector_text }
 import /syntax/sheets { PassDownLine, Setting, SheetSyntax }
 import ./errors { error_at }
 import ./tokens { Tokens, is_numbering, number_names }
-import ./translation { are_declarations, are_properties, are_rules, declares, has_styles }
+import ./translation {
+  are_declarations, are_passed_states, are_properties, are_rules, declares, has_styles,
+}
 
 pub fn compile_styles(syntax: SheetSyntax, tokens: Tokens, lines: LineIndex) -> Cascade {
   proved require tokens.themes.size > 0
@@ -61,6 +63,8 @@ pub fn compile_styles(syntax: SheetSyntax, tokens: Tokens, lines: LineIndex) -> 
 }
 
 fn compile_pass_downs(written: [PassDownLine], lines: LineIndex) -> Set<Text> {
+  claim if succeeds { are_passed_states(result, written) }
+
   var states = Set<Text>()
   for line in written {
     if not states.add(line.state) {

@@ -10,7 +10,7 @@ import /syntax/meaning {
   WrittenRule, owner, setting_named, theme_name, token_setting, written_rules,
 }
 import /syntax/selectors { selector_text }
-import /syntax/sheets { ModeBlock, PropertyLine, Setting, SheetSyntax, Term }
+import /syntax/sheets { ModeBlock, PassDownLine, PropertyLine, Setting, SheetSyntax, Term }
 import ./tokens { Tokens }
 
 pub spec fn stands_for(expression: Expression, term: Term, token_names: [Text]) -> Bool {
@@ -132,6 +132,12 @@ pub spec fn are_declarations(
   }
 }
 
+pub spec fn are_passed_states(states: Set<Text>, written: [PassDownLine]) -> Bool {
+  every state: Text {
+    states.has(state) == any line in written { line.state == state }
+  }
+}
+
 pub spec fn are_rules(
   rules: [Rule],
   written: [WrittenRule],
@@ -159,6 +165,7 @@ pub spec fn has_styles(
   lines: LineIndex,
 ) -> Bool {
   are_properties(cascade.properties, syntax.properties, token_names, lines)
+    and are_passed_states(cascade.passed_states, syntax.pass_downs)
     and are_rules(
       cascade.rules.all,
       written_rules(syntax.rules),

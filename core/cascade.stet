@@ -1,7 +1,8 @@
 // Decides which rule gives each property its value.
 
 import ./matching { is_tested }
-import ./precedence { applies, is_genuine, is_relevant, is_winner, loses_to, offers }
+import ./passing { add_sources }
+import ./precedence { applies, is_genuine, is_relevant, is_reported, is_winner, loses_to, offers }
 import ./rules { Declaration, Rules }
 import ./selector { Specificity }
 import ./theme { Theme }
@@ -120,9 +121,52 @@ spec fn Cascade.leads(
     }
 }
 
-// Returns the states that each property depends on. A rule that ranks below the winner can't matter
-// until the winner stops matching, so its states are left out.
-pub fn Cascade.relevant_states(
+// Returns the states that each property depends on, including those that can pass down to a test.
+pub fn Cascade.reported_states(
+  self,
+  path: [Widget],
+  candidates: [Candidate],
+  winners: [Candidate?],
+) -> List<Set<WidgetState>> {
+  from self
+  proved require @has_all_candidates(path, candidates) and winners.size == @properties.size
+  proved require every winner in winners {
+    if winner is some(best) { is_genuine(self, path, best) }
+  }
+
+  claim result.size == @properties.size
+  claim every property in 0..result.size {
+    every state: WidgetState {
+      result[property].has(state) == is_reported(self, path, property, winners[property], state)
+    }
+  }
+
+  claim every states in result {
+    every state in states { state.depth < path.size }
+  }
+
+  var states = @relevant_states(path, candidates, winners)
+  if @passed_states.is_empty() { return states }
+
+  spec relevant = states
+  for property in 0..states.size {
+    invariant states.size == relevant.size
+    invariant every each in property..states.size { identical(states[each], relevant[each]) }
+    invariant every each in 0..property {
+      every state: WidgetState {
+        states[each].has(state) == is_reported(self, path, each, winners[each], state)
+      }
+    }
+
+    add_sources(edit states[property], @passed_states)
+  }
+
+  states
+}
+
+// Returns the states that each property's rules test. A rule that ranks below the winner can't
+// matter until the winner stops matching, so its states are left out.
+fn Cascade.relevant_states(
   self,
   path: [Widget],
   candidates: [Candidate],

@@ -102,3 +102,19 @@ pub spec fn is_relevant(
     }
   }
 }
+
+// Says that a state is relevant itself, or passes down to a widget where it is.
+pub spec fn is_reported(
+  cascade: Cascade,
+  path: [Widget],
+  property: Int,
+  winner: Candidate?,
+  state: WidgetState,
+) -> Bool {
+  is_relevant(cascade, path, property, winner, state)
+    or (cascade.passed_states.has(state.state) and any tested: WidgetState {
+      tested.state == state.state
+        and state.depth < tested.depth
+        and is_relevant(cascade, path, property, winner, tested)
+    })
+}

@@ -2,7 +2,8 @@
 
 import ./cascade { Candidate, Cascade }
 import ./matching { can_place, has_states, is_match, is_tested, is_used, joins }
-import ./precedence { applies, is_relevant, is_winner, loses_to, offers }
+import ./passing { is_passed_down }
+import ./precedence { applies, is_relevant, is_reported, is_winner, loses_to, offers }
 import ./selector { Part, Selector }
 import ./widget { Widget, WidgetState }
 
@@ -29,6 +30,43 @@ pub spec fn differ_only_in_modes(a: [Widget], b: [Widget]) -> Bool {
 pub spec fn agree_on(a: [Widget], b: [Widget], state: WidgetState) -> Bool {
   state.depth >= min(a.size, b.size)
     or a[state.depth].states.has(state.state) == b[state.depth].states.has(state.state)
+}
+
+pub proof fn same_winner_as_seen(
+  cascade: Cascade,
+  a: [Widget],
+  b: [Widget],
+  a_seen: [Widget],
+  b_seen: [Widget],
+  property: Int,
+  winner: Candidate?,
+  other_winner: Candidate?,
+) {
+  require have_same_names(a, b)
+  require is_passed_down(a, cascade.passed_states, a_seen)
+  require is_passed_down(b, cascade.passed_states, b_seen)
+  require is_winner(cascade, a_seen, property, winner)
+  require is_winner(cascade, b_seen, property, other_winner)
+  require every state: WidgetState {
+    if is_reported(cascade, a_seen, property, winner, state) { agree_on(a, b, state) }
+  }
+
+  claim winner == other_winner
+
+  // Each state that can switch a relevant one on is reported, so the paths agree about it.
+  prove every state: WidgetState {
+    if is_relevant(cascade, a_seen, property, winner, state) { agree_on(a_seen, b_seen, state) }
+  } by {
+    if state.depth < a.size and cascade.passed_states.has(state.state) {
+      prove every depth in 0..state.depth {
+        a[depth].states.has(state.state) == b[depth].states.has(state.state)
+      } by {
+        prove is_reported(cascade, a_seen, property, winner, WidgetState { ..state, depth })
+      }
+    }
+  }
+
+  same_winner(cascade, a_seen, b_seen, property, winner, other_winner)
 }
 
 pub proof fn same_winner(
@@ -133,8 +171,28 @@ proof fn match_needs_fit(parts: [Part], a: [Widget], b: [Widget], index: Int, at
   }
 }
 
-// Which states are on makes no difference to which are relevant, so long as the winner is the same.
-pub proof fn same_relevance(
+// Which states are on makes no difference to which are reported, so long as the winner is the same.
+pub proof fn same_report(
+  cascade: Cascade,
+  a: [Widget],
+  b: [Widget],
+  property: Int,
+  winner: Candidate?,
+  state: WidgetState,
+) {
+  require have_same_names(a, b)
+  claim is_reported(cascade, a, property, winner, state)
+    == is_reported(cascade, b, property, winner, state)
+
+  prove every each: WidgetState {
+    is_relevant(cascade, a, property, winner, each)
+      == is_relevant(cascade, b, property, winner, each)
+  } by {
+    same_relevance(cascade, a, b, property, winner, each)
+  }
+}
+
+proof fn same_relevance(
   cascade: Cascade,
   a: [Widget],
   b: [Widget],
