@@ -109,11 +109,6 @@ pub proof fn style_is_as_written(source: [u8], path: [Widget]) {
     seen = sheet.as_seen(path)
     prove sheet.is_compiled_from(syntax, lines)
     prove theme < sheet.tokens.themes.size
-    prove every property, resolved in style.properties {
-      sheet.is_decided(seen, property, resolved)
-    }
-
-    prove every property, resolved in style.properties { sheet.is_traced(mix, property, resolved) }
 
     prove every property, resolved in style.properties {
       is_right_property(syntax, lines, path, seen, theme, syntax.properties[property], resolved)

@@ -134,14 +134,6 @@ proof fn winner_ignores_passing(
 ) {
   require differ_only_in_passing(a, b) and is_winner(a.cascade, seen, property, winner)
   claim is_winner(b.cascade, seen, property, winner)
-
-  prove every depth in 0..seen.size {
-    every rule in 0..a.cascade.rules.all.size {
-      applies(a.cascade, seen, property, depth, rule)
-          == applies(b.cascade, seen, property, depth, rule)
-        and loses_to(a.cascade, depth, rule, winner) == loses_to(b.cascade, depth, rule, winner)
-    }
-  }
 }
 
 proof fn trail_ignores_passing(
