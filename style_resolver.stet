@@ -8,14 +8,12 @@ import ./compiler/errors { CompileError, error_at }
 import ./compiler/modes { compile_modes }
 import ./compiler/styles { compile_styles }
 import ./compiler/tokens { Tokens, compile_tokens }
-import ./compiler/translation { are_modes, are_passed_states, has_styles, has_themes, stands_for }
+import ./compiler/translation { are_modes, has_styles, has_themes, stands_for }
 import ./core/cascade { Candidate, Cascade }
 import ./core/loops { always_ends, has_no_loop, may_refer }
 import ./core/mode { Modes, keeps_kinds }
 import ./core/passing { is_passed_down, pass_down }
-import ./core/precedence {
-  applies, is_more_specific, is_relevant, is_reported, is_winner, loses_to,
-}
+import ./core/precedence { applies, is_more_specific, is_reported, is_winner }
 import ./core/rules { Declaration }
 import ./core/stability {
   agree_on, differ_only_in_modes, differ_only_in_states, same_report, same_winner,

@@ -17,7 +17,7 @@ pub data Candidate { depth: Size, specificity: Specificity, rule: Size }
 pub Candidate is Ordered
 
 // A property's number is its index in `properties`. `passed_states` has the states that pass down,
-// in the sheet's order.
+// in the sheet's order. The methods take a path on which those have already been passed down.
 pub data Cascade { properties: List<Property>, passed_states: Set<Text>, rules: Rules }
 
 // Says that each declaration is for a property that exists, and is of that property's kind.

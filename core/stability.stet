@@ -192,7 +192,7 @@ pub proof fn same_report(
   }
 }
 
-proof fn same_relevance(
+pub proof fn same_relevance(
   cascade: Cascade,
   a: [Widget],
   b: [Widget],
