@@ -42,7 +42,7 @@ int main() {
   std::cout << sheet.explain(path, "padding");
 }
 ```
-Keep each widget's Style. When a state changes, ask `needs_restyle` for that widget and for those inside it. Always resolve again if a type, id, class, theme, mode or parent changes. Any number of threads can share a Sheet.
+Keep each widget's Style. When a state changes, ask `needs_restyle` for that widget and for those inside it. That covers states that pass down too, so give each widget only its own states. Always resolve again if a type, id, class, theme, mode or parent changes. Any number of threads can share a Sheet.
 
 A widget names a mode as in `path[0].modes["density"] = "compact"`. A Style's `modes` lists those in effect, in the sheet's order, each with the depth of the widget that chose it. Each of an origin's `tokens` has either a `mode` or a `theme`, whichever gave the setting that was used.
 
@@ -63,11 +63,14 @@ A widget names a mode as in `path[0].modes["density"] = "compact"`. A Style's `m
 @property padding: 0;
 @inherited color: #202124;         // This one passes from a widget to those inside it.
 
+@pass-down disabled;               // Everything in a disabled widget counts as disabled.
+
 Button, .chip { padding: $gap; }
 Dialog#save > Row Button.primary:hover:!disabled { background: $accent; }
 ```
 - **Values** are colors (`#rgb`, `#rgba`, `#rrggbb` or `#rrggbbaa`) and sizes (`0`, or `px` with up to three decimals and no exponent). A token or a property keeps the kind that it's declared with.
 - **Selectors** have a type or `*`, an `#id`, any `.classes`, and states that have to be on (`:hover`) or off (`:!hover`). A space means any ancestor, and `>` means the parent. A comment isn't a space, so `Button/*.primary*/:hover` means `Button:hover`, and `Dialog/**/Button` is refused. Names are made of ASCII letters, digits, `-` and `_`, and case matters.
+- **A state passes down** if a `@pass-down` line names it, anywhere in the sheet. It then counts as on for a widget if that widget or any of its ancestors has it, in every part of every selector. Nothing inside can switch it off, and it never passes up. An explanation says where it comes from, as in `disabled passes down from Panel[1]`. Other states need no declaring.
 - **The winner** has the most ids, then the most classes and states, then the most types. The later rule wins a tie. If no rule matches, an inherited property comes from the nearest ancestor that has one, and otherwise a property has its initial value.
 - **A widget's theme** is the nearest one on its path, or else `base`. Its tokens are looked up there, even those that it inherits. A theme extends `base` or an earlier theme.
 - **A widget's modes** are the nearest one on its path for each axis. They come before the theme, for every token along a chain, and of several that set a token, the later in the sheet wins. Like a theme, a mode only changes existing tokens. It extends nothing.
@@ -75,8 +78,9 @@ Dialog#save > Row Button.primary:hover:!disabled { background: $accent; }
 - **Modes can't close a loop.** There are too many mixes to try each. So for each theme, its references are put together with those of every mode, and a loop among them is refused as a token cycle, **even if no single mix has that loop.** For example, `contrast=high` can't set `a: $b` if `contrast=low` sets `b: $a`, though the two never apply together.
 
 ## What's proved
-These hold for every sheet that compiles and for every path. The proofs start from the tokens, themes, modes, properties and rules that the parser returns, and end at what `resolve` returns. The main ones are in [as_written.stet](as_written.stet) and [guarantees.stet](guarantees.stet).
+These hold for every sheet that compiles and for every path. The proofs start from the tokens, themes, modes, properties, `@pass-down` lines and rules that the parser returns, and end at what `resolve` returns. The main ones are in [as_written.stet](as_written.stet) and [guarantees.stet](guarantees.stet).
 - **The right rule wins.** The rule that an origin names matches, and outranks every other selector in the sheet that applies, in the order given above. An origin names no rule only if none applies, and an ancestor only for an inherited property.
+- **Just the states that a `@pass-down` line names pass down,** and never up. A widget gets the values and origins that it would if the same compiled sheet passed none down, and the toolkit copied them. That blanking those lines in the text gives such a sheet is only tested.
 - **The nearest theme applies, and so does the nearest mode on each axis.** A style lists just those modes, with their depths, in the sheet's order. A path is resolved if it has a widget and the sheet has that theme and those modes, and is refused otherwise. Which error it gets is only tested.
 - **An origin is true.** Every property gets a value, from the named rule's setting or else the initial one. The origin lists each token on the way, with the mode or the theme whose setting was used. That's the last mode in the sheet that's in effect and sets the token, if there is one. Each of its lines is that of the setting that was used. Counting lines and printing a selector are only tested.
 - **A property keeps its kind.** No rule, and no mix of a theme and modes, gives a size to one that's declared with a color, or the reverse.
@@ -88,11 +92,11 @@ These hold for every sheet that compiles and for every path. The proofs start fr
 ## What's only tested
 - **Reading a sheet.** Random sheets are written out and read back, with comments wherever they may stand, and with one that's never closed. They're saved with each kind of line ending. Damaged ones are tried too, and so are random bytes, where a plain decoder says at which line and column they stop being UTF-8.
 - **Refusing mistakes other than cycles and bad UTF-8, and which is reported where.** Mistakes are put in random sheets, and a plain model says which to expect. It also checks the theme, tokens, modes and place that are given for a loop.
-- **What `explain` says.** Each line is compared with a plain model, as is every field of a style, on random sheets that mix themes, modes, tokens, selector lists and inheritance. Where it says that a rule would win, that's tried in every combination of states.
+- **What `explain` says.** Each line is compared with a plain model, as is every field of a style, on random sheets that mix themes, modes, tokens, selector lists, inheritance and states that pass down. Where it says that a rule would win, that's tried in every combination of states.
 - **The C++ header,** including `needs_restyle`, threads that share a sheet, and running out of memory at each allocation. The UTF-8 of a widget's text and a property's name is checked at run time. The header throws `style::Error` if any check fails.
 
 ## Speed
-With 10,000 rules, 2,000 tokens, 20 themes and 40 properties, compiling took about 50 ms, and resolving a widget 12 deep about 90 µs (hosts/cpp/large.cpp). Three modes in effect added about 2% to that. With 2,000 tokens, 20 themes and 90 modes, compiling took 2 ms.
+With 10,000 rules, 2,000 tokens, 20 themes and 40 properties, compiling took about 50 ms, and resolving a widget 12 deep about 90 µs (hosts/cpp/large.cpp). Three modes in effect added about 2% to that, and two states that pass down about 10%. With 2,000 tokens, 20 themes and 90 modes, compiling took 2 ms.
 
 Nothing limits a call's time or memory, and some inputs cost far more than their size:
 - Each theme keeps about 50 bytes for every token, so 500 themes and 5,000 tokens took 120 MB, and a 170 KB sheet with 5,000 of each took 1.2 GB.
@@ -100,3 +104,4 @@ Nothing limits a call's time or memory, and some inputs cost far more than their
 - Each token on a chain is looked for in each mode that's in effect, so a chain through 5,000 modes took 40 ms to resolve, and one through 100,000 took 54 s.
 - Each selector in a list keeps a copy of its block, so 100,000 selectors with 40 settings took 330 MB.
 - Each rule for an inherited property can take time in proportion to the square of a path's depth. With 100 rules like `Row:hover Row` that each set 8 such properties, resolving took 9 ms inside 30 rows, and 0.3 s inside 200.
+- A state that passes down is copied to each widget below it for the length of a call, so 1,000 of them at the root of a path 2,000 deep took 90 ms and 80 MB.
