@@ -78,21 +78,22 @@ Dialog#save > Row Button.primary:hover:!disabled { background: $accent; }
 - **Modes can't close a loop.** There are too many mixes to try each. So for each theme, its references are put together with those of every mode, and a loop among them is refused as a token cycle, **even if no single mix has that loop.** For example, `contrast=high` can't set `a: $b` if `contrast=low` sets `b: $a`, though the two never apply together.
 
 ## What's proved
-These hold for every sheet that compiles and for every path. The proofs start from the tokens, themes, modes, properties, `@pass-down` lines and rules that the parser returns, and end at what `resolve` returns. The main ones are in [as_written.stet](as_written.stet) and [guarantees.stet](guarantees.stet).
-- **The right rule wins.** The rule that an origin names matches, and outranks every other selector in the sheet that applies, in the order given above. An origin names no rule only if none applies, and an ancestor only for an inherited property.
-- **Just the states that a `@pass-down` line names pass down,** and never up. A widget gets the values and origins that it would if the same compiled sheet passed none down, and the toolkit copied them. That blanking those lines in the text gives such a sheet is only tested.
-- **The nearest theme applies, and so does the nearest mode on each axis.** A style lists just those modes, with their depths, in the sheet's order. A path is resolved if it has a widget and the sheet has that theme and those modes, and is refused otherwise. Which error it gets is only tested.
-- **An origin is true.** Every property gets a value, from the named rule's setting or else the initial one. The origin lists each token on the way, with the mode or the theme whose setting was used. That's the last mode in the sheet that's in effect and sets the token, if there is one. Each of its lines is that of the setting that was used. Counting lines and printing a selector are only tested.
-- **A property keeps its kind.** No rule, and no mix of a theme and modes, gives a size to one that's declared with a color, or the reverse.
+These hold for every sheet and every path, with two gaps that they all share. Reading the sheet's text is only tested, and that includes its colors, sizes and line numbers. So is the C++ header, which passes a path in and the answer out, and has `needs_restyle`. The main proofs are in [as_written.stet](as_written.stet) and [guarantees.stet](guarantees.stet).
+- **The right rule wins.** The rule that an origin names matches, and beats every other that applies, as "The winner" above describes. A property has its initial value only if no rule applies, and comes from an ancestor only if it's inherited.
+- **Just the states that a `@pass-down` line names pass down,** and never up. A widget gets the same values and origins as if the sheet passed nothing down, and the toolkit copied those states to the widgets inside. That blanking those lines changes nothing else in the sheet is only tested.
+- **The nearest theme applies, and so does the nearest mode on each axis.** A style lists just those modes, with their depths, in the sheet's order. A path is refused if it's empty, or if the sheet lacks that theme or one of those modes. Any other is resolved. Which error it gets is only tested.
+- **An origin is true.** Every property gets its value from the rule that its origin names, or else from its declaration. The origin lists each token on the way, with the line and the mode or theme that set it. Of the modes in effect that set a token, the last in the sheet is used, and if none does, the theme is. How the rule's selector is printed is only tested.
+- **A property keeps its kind.** No rule, theme or mode turns a color into a size, or the reverse.
 - **A sheet with a token cycle in any theme is refused,** and so is one with a loop through its modes, or one that isn't UTF-8. That a sheet with no mistakes is accepted is only tested.
-- **A mode changes only its own tokens.** Changing one axis's mode leaves a property's value and origin alone, unless its chain has a token that the old or the new mode sets. Modes never change which rule wins, or which states are relevant.
-- **Unreported states change nothing.** However many of them change, the theme and the modes stay the same, and so do each property's value, its origin and the states that it depends on. That also holds for each property and its own `depends_on`. The reports have just the states that NOTES.md describes. That they're sorted and have no repeats is only tested.
-- **`resolve` and `explain` never panic, and neither they nor `compile` can loop forever.** That says nothing about running out of memory, or about how long a call takes. `compile` can't panic either, except where it orders a theme's tokens, reports a cycle or adds up a selector's classes and states. Those are checked at run time.
+- **A mode changes only its own tokens.** Changing one axis's mode leaves a property's value and origin alone, unless the old or the new mode sets a token that the origin lists. Modes never change which rule wins, or which states are relevant.
+- **Unreported states change nothing.** However many states outside a style's `relevant_states` change, it keeps its theme, modes, values, origins and relevant states. In the same way, a property stays as it is while the states in its `depends_on` do.
+- **The reported states are those that the winning rule tests, or a rule that would beat it,** wherever that rule's types, ids and classes fit. A state that passes down is reported on that widget's ancestors too. A reported state may still change nothing. That the lists are sorted and have no repeats is only tested.
+- **Resolving and explaining never hit an internal error, and no call loops forever.** That says nothing about running out of memory, or about how long a call takes. Compiling can't hit one either, except where it works out a theme's tokens, looks for or reports a cycle, or counts a selector's classes and states. Those steps are checked at run time, and a failed check throws `style::Error`.
 
 ## What's only tested
 - **Reading a sheet.** Random sheets are written out and read back, with comments wherever they may stand, and with one that's never closed. They're saved with each kind of line ending. Damaged ones are tried too, and so are random bytes, where a plain decoder says at which line and column they stop being UTF-8.
 - **Refusing mistakes other than cycles and bad UTF-8, and which is reported where.** Mistakes are put in random sheets, and a plain model says which to expect. It also checks the theme, tokens, modes and place that are given for a loop.
-- **What `explain` says.** Each line is compared with a plain model, as is every field of a style, on random sheets that mix themes, modes, tokens, selector lists, inheritance and states that pass down. Where it says that a rule would win, that's tried in every combination of states.
+- **What `explain` says.** Each line is compared with a plain model, as is every field of a style, on random sheets that mix themes, modes, tokens, selector lists, inheritance and states that pass down. Where it says that a rule would win if it matched, that's tried in every combination of states. It says so even of a rule that no states could make match.
 - **The C++ header,** including `needs_restyle`, threads that share a sheet, and running out of memory at each allocation. The UTF-8 of a widget's text and a property's name is checked at run time. The header throws `style::Error` if any check fails.
 
 ## Speed
