@@ -1,0 +1,3 @@
+#include "parts.hpp"
+
+const Compiling compiling_job = {[](std::string_view source) { return style::Sheet(source); }};
