@@ -20,10 +20,10 @@ compile() {
 
 # Links a program, its toolkit and its plugin from three lists of objects, and runs it.
 run() {
-  c++ -shared $3 $resolver -o plugin.so
-  c++ -shared $2 $resolver -o libtoolkit.so
-  c++ $1 -Wl,--no-as-needed ./libtoolkit.so $resolver -ldl -o program
-  ./program
+  c++ -shared $3 $resolver -o plugin.so &&
+    c++ -shared $2 $resolver -o libtoolkit.so &&
+    c++ $1 -Wl,--no-as-needed ./libtoolkit.so $resolver -ldl -o program &&
+    ./program
 }
 
 status=0
@@ -35,12 +35,36 @@ try() {
 
 compile O0 -O0
 compile O2 -O2
+compile hidden -O1 -fvisibility=hidden
 
 for o in O0 O2; do
   try run "$o/cases.o $o/compiling.o $o/using.o" "" ""
   try run "$o/cases.o $o/using.o" "$o/compiling.o" ""
   try run "$o/cases.o $o/bystander.o" "$o/compiling.o $o/using.o" ""
   try run "$o/cases.o $o/compiling.o" "" "$o/using.o"
+done
+
+gives_same_answers() { run "$@" > answers.txt && cmp -s expected.txt answers.txt; }
+
+# Lists the objects, from a folder, of the part that's named.
+objects() {
+  printf '%s ' "$1/allocator.o"
+  if [ "$2" = "$compiler" ]; then printf '%s ' "$1/compiling.o"; fi
+  if [ "$2" = "$user" ]; then printf '%s ' "$1/using.o"; fi
+  if [ "$2" = "$bystander" ]; then printf '%s ' "$1/bystander.o"; fi
+}
+
+# Any part may compile the sheets, and any may use them. The program's flags needn't be the others'.
+run "O2/answers.o O2/allocator.o O2/compiling.o O2/using.o" "" "" > expected.txt
+for flags in O0,O0 O2,O2 O0,O2 O2,O0 hidden,hidden; do
+  own=${flags%,*} others=${flags#*,}
+  for compiler in program toolkit plugin; do
+    for user in program toolkit plugin; do
+      for bystander in program toolkit; do
+        try gives_same_answers "$(objects $own program)$own/answers.o" "$(objects $others toolkit)" "$(objects $others plugin)"
+      done
+    done
+  done
 done
 
 exit $status

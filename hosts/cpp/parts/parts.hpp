@@ -7,6 +7,9 @@
 #include "../expect.hpp"
 #include "style_resolver.hpp"
 
+// The size of a block that allocator.cpp refuses.
+constexpr std::size_t too_large = 1 << 20;
+
 struct Compiling {
   style::Sheet (*compile)(std::string_view source);
 };
