@@ -16,6 +16,7 @@ None.
 10. Changing one axis's mode leaves a property's value and origin alone, unless its chain has a token that the old or the new mode sets. It never changes which rule wins, or which states are relevant.
 11. Once a sheet compiles, every mix of its themes and modes gives each property a value of its kind, with a true origin.
 12. A widget gets the same values and origins as it would if the `@pass-down` lines were blank, and the toolkit copied each such state to every widget inside the one that has it.
+13. A sheet gives the same answers and errors whichever part of a C++ program compiled it, and whichever part uses it: the program itself, a shared library or a plugin.
 
 ## Other rules
 - An inherited token takes the widget's own theme and modes. If a light window sets `color: $text`, a label in its dark dialog gets the dark theme's `$text`.

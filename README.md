@@ -46,6 +46,20 @@ Keep each widget's Style. When a state changes, ask `needs_restyle` for that wid
 
 A widget names a mode as in `path[0].modes["density"] = "compact"`. A Style's `modes` lists those in effect, in the sheet's order, each with the depth of the widget that chose it. Each of an origin's `tokens` has either a `mode` or a `theme`, whichever gave the setting that was used.
 
+## Link a toolkit or a plugin
+Link the resolver into each part of the program that includes the header. Any part can then use a Sheet that another compiled.
+```sh
+cc -O2 -fPIC -c dist/c/style_resolver_rt.c -o dist/rt.o   # -fPIC is optional if cc builds PIEs by default.
+flags="-std=c++17 -O2 -Idist/c -Ihosts/cpp" resolver="dist/rt.o dist/c/libstyle_resolver.a -pthread"
+c++ $flags -fPIC -shared toolkit.cpp $resolver -o dist/libtoolkit.so
+c++ $flags -fPIC -shared plugin.cpp $resolver -o dist/plugin.so   # The program loads this by dlopen.
+c++ $flags app.cpp dist/libtoolkit.so $resolver -ldl -o dist/app
+```
+Each part has its own copy of the library, and a Sheet always calls the copy that compiled it. That leaves these limits:
+- **Don't unload a plugin until every copy of each Sheet that it compiled is destroyed,** and any exception that came from one. A plugin that only uses other parts' sheets has no such limit, and a Style or an explanation can outlive any plugin.
+- **Build every part with the same style_resolver.hpp.**
+- **The C interface doesn't do this for you.** Pass a `style_resolver_Sheet` only to calls in the part that compiled it, or rules will silently go missing. `style_resolver_use_allocator` also only reaches the copy in the part that calls it.
+
 ## Write a sheet
 ```text
 @token blue: #1a73e8;              // The @token lines make up the theme "base".
@@ -95,6 +109,7 @@ These hold for every sheet and every path, with two gaps that they all share. Re
 - **Refusing mistakes other than cycles and bad UTF-8, and which is reported where.** Mistakes are put in random sheets, and a plain model says which to expect. It also checks the theme, tokens, modes and place that are given for a loop.
 - **What `explain` says.** Each line is compared with a plain model, as is every field of a style, on random sheets that mix themes, modes, tokens, selector lists, inheritance and states that pass down. Where it says that a rule would win if it matched, that's tried in every combination of states. It says so even of a rule that no states could make match.
 - **The C++ header,** including `needs_restyle`, threads that share a sheet, and running out of memory at each allocation. The UTF-8 of a widget's text and a property's name is checked at run time. The header throws `style::Error` if any check fails.
+- **Toolkits and plugins.** `test/parts.sh` has a program, its toolkit or its plugin compile random sheets, and any of the three use them, optimized or not. Each answer and error is compared with a single program's. That's only been tried with GCC on Linux.
 
 ## Speed
 With 10,000 rules, 2,000 tokens, 20 themes and 40 properties, compiling took about 50 ms, and resolving a widget 12 deep about 90 µs (hosts/cpp/large.cpp). Three modes in effect added about 2% to that, and two states that pass down about 10%. With 2,000 tokens, 20 themes and 90 modes, compiling took 2 ms.

@@ -123,6 +123,20 @@ struct CompileError : Error {
 
 namespace detail {
 
+// A program, its toolkit and its plugins may each link a copy of the library, with its own hash
+// seed, allocator and way of stopping a call. Only the copy that compiled a sheet can read or free
+// it, so every other part has to reach it through these virtual functions.
+class CompiledSheet {
+ public:
+  virtual ~CompiledSheet() = default;
+  virtual Style resolve(const Path &path) const = 0;
+  virtual std::string explain(const Path &path, std::string_view property) const = 0;
+};
+
+// Whatever calls the library belongs in this unnamed namespace. Outside it, the loader may swap an
+// inline function for another part's, which would call that part's copy.
+namespace {
+
 // Owns all the memory that a call of the library takes, including its result's. Without a heap, a
 // call that ran out of memory would leak what it had.
 class Heap {
@@ -262,28 +276,52 @@ inline Property to_property(const style_resolver_ResolvedProperty &property) {
   throw ResolveError("there's no property " + to_string(error.unknown_property));
 }
 
-struct CompiledSheet {
-  Heap heap;
-  style_resolver_Sheet sheet;
+// A sheet in the copy of the library that this source file is linked with.
+class LocalSheet final : public CompiledSheet {
+ public:
+  explicit LocalSheet(std::string_view source) {
+    style_resolver_Bytes bytes = {reinterpret_cast<const std::uint8_t *>(source.data()), source.size()};
+    auto made = heap_.attempt([&] { return style_resolver_Sheet_compile(bytes); });
+    if (made.kind == style_resolver_SheetOrCompileError_failed) {
+      const style_resolver_CompileError &error = made.failed;
+      throw CompileError(Problem(error.problem), error.line, error.column, to_string(error.message));
+    }
+    sheet_ = made.ok;
+  }
+
+  Style resolve(const Path &path) const override {
+    LentPath lent(path);
+    Heap heap;
+    auto made = heap.attempt([&] { return style_resolver_Sheet_resolve(&sheet_, lent.slice()); });
+    if (made.kind == style_resolver_StyleOrResolveError_failed) throw_error(made.failed);
+    return {to_string(made.ok.theme), convert_each(made.ok.properties, to_property),
+            convert_each(made.ok.relevant_states, to_state), convert_each(made.ok.modes, to_mode_in_effect)};
+  }
+
+  std::string explain(const Path &path, std::string_view property) const override {
+    LentPath lent(path);
+    Heap heap;
+    auto made = heap.attempt([&] {
+      return style_resolver_Sheet_explain(&sheet_, lent.slice(), {property.data(), property.size()});
+    });
+    if (made.kind == style_resolver_TextOrResolveError_failed) throw_error(made.failed);
+    return to_string(made.ok);
+  }
+
+ private:
+  Heap heap_;
+  style_resolver_Sheet sheet_;
 };
 
+}  // namespace
 }  // namespace detail
 
-// A compiled style sheet. It never changes, so copies share it, and any thread can use it.
+// A compiled style sheet. It never changes, so copies share it, and any thread can use it. So can
+// any part of a program, but a plugin has to stay loaded until the sheets that it compiled are gone.
 class Sheet {
  public:
   // Throws CompileError if the sheet has a mistake, or isn't UTF-8.
-  explicit Sheet(std::string_view source) {
-    auto compiled = std::make_shared<detail::CompiledSheet>();
-    style_resolver_Bytes bytes = {reinterpret_cast<const std::uint8_t *>(source.data()), source.size()};
-    auto made = compiled->heap.attempt([&] { return style_resolver_Sheet_compile(bytes); });
-    if (made.kind == style_resolver_SheetOrCompileError_failed) {
-      const style_resolver_CompileError &error = made.failed;
-      throw CompileError(Problem(error.problem), error.line, error.column, detail::to_string(error.message));
-    }
-    compiled->sheet = made.ok;
-    compiled_ = std::move(compiled);
-  }
+  explicit Sheet(std::string_view source) : compiled_(std::make_shared<detail::LocalSheet>(source)) {}
 
   // Declaring these makes a move copy too, so that no Sheet is ever left empty.
   Sheet(const Sheet &) = default;
@@ -291,31 +329,15 @@ class Sheet {
 
   // Resolves the last widget of the path. Throws ResolveError if the path is empty, or if the sheet
   // doesn't have the widget's theme or one of its modes.
-  Style resolve(const Path &path) const {
-    detail::LentPath lent(path);
-    detail::Heap heap;
-    auto made = heap.attempt([&] { return style_resolver_Sheet_resolve(handle(), lent.slice()); });
-    if (made.kind == style_resolver_StyleOrResolveError_failed) detail::throw_error(made.failed);
-    return {detail::to_string(made.ok.theme), detail::convert_each(made.ok.properties, detail::to_property),
-            detail::convert_each(made.ok.relevant_states, detail::to_state),
-            detail::convert_each(made.ok.modes, detail::to_mode_in_effect)};
-  }
+  Style resolve(const Path &path) const { return compiled_->resolve(path); }
 
   // Says why a property has its value, in a few lines that are meant for people. Throws
   // ResolveError as resolve does, and if the sheet doesn't have the property.
   std::string explain(const Path &path, std::string_view property) const {
-    detail::LentPath lent(path);
-    detail::Heap heap;
-    auto made = heap.attempt([&] {
-      return style_resolver_Sheet_explain(handle(), lent.slice(), {property.data(), property.size()});
-    });
-    if (made.kind == style_resolver_TextOrResolveError_failed) detail::throw_error(made.failed);
-    return detail::to_string(made.ok);
+    return compiled_->explain(path, property);
   }
 
  private:
-  const style_resolver_Sheet *handle() const { return &compiled_->sheet; }
-
   std::shared_ptr<const detail::CompiledSheet> compiled_;
 };
 
