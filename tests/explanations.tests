@@ -4,7 +4,7 @@
 import random
 import /core/widget { Widget }
 import /style_resolver { Origin, Sheet }
-import ./drafts { Draft, random_draft, state_names }
+import ./drafts { Draft, one_of, random_draft, state_names }
 import ./helpers { selector_of }
 
 // A rule as an explanation names it, with the depth of the widget that it's tried on.
@@ -68,6 +68,43 @@ test "a rule that's said to win if it matched does so, in whatever states it mat
       }
 
       stronger.push(rival)
+    }
+  }
+}
+
+// Gives each part of each selector more tests of states, so that they often contradict each other.
+fn add_state_tests(edit draft: Draft, edit rng: random.Rng) {
+  for edit block in draft.blocks {
+    for edit steps in block.selectors {
+      for edit step in steps {
+        for _ in 0..rng.below(3) {
+          step.tests.push((one_of(edit rng, [":", ":!"]), one_of(edit rng, state_names)))
+        }
+      }
+    }
+  }
+}
+
+test "a rule is offered a win if some states make it match, and otherwise can never match" (
+  seed: u64,
+) {
+  var rng = random.new(seed), draft = random_draft(edit rng)
+  add_state_tests(edit draft, edit rng)
+  sheet = Sheet.compile(draft.write(edit rng))
+  path = draft.random_path(edit rng, 4)
+  others = with_any_states(path).map(each => draft.copy_states(each))
+  for property in draft.properties {
+    var has_stronger = false
+    for line in sheet.explain(path, property.initial.name).lines() {
+      rival = rival_in(line) else continue
+      if rival.matches(draft, path) { continue }
+
+      selector = selector_of(rival.selector)
+      can_match = others.any(other => selector.matches(other, rival.depth))
+      expect line.contains("would win") == can_match
+      expect line.contains("can never match") == not can_match
+      expect line.contains("unless a stronger rule") == (can_match and has_stronger)
+      if can_match { has_stronger = true }
     }
   }
 }
