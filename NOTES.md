@@ -17,6 +17,7 @@ None.
 11. Once a sheet compiles, every mix of its themes and modes gives each property a value of its kind, with a true origin.
 12. A widget gets the same values and origins as it would if the `@pass-down` lines were blank, and the toolkit copied each such state to every widget inside the one that has it.
 13. A sheet gives the same answers and errors whichever part of a C++ program compiled it, and whichever part uses it: the program itself, a shared library or a plugin.
+14. An explanation says that a rule can never match only if no states make it match, and that it would win only if some states make it match.
 
 ## Other rules
 - An inherited token takes the widget's own theme and modes. If a light window sets `color: $text`, a label in its dark dialog gets the dark theme's `$text`.
@@ -41,7 +42,8 @@ None.
 - A type or `*` with only comments between it and the piece before is a syntax mistake, at that type or `*`. So is a comment within a piece, as in `Button./* x */primary`, at the comment.
 - Wherever a comment may stand, a `/*` with no `*/` is a syntax mistake at the `/*`: "this comment is never closed". An earlier syntax mistake still comes first.
 - A line ends with LF, CR LF or CR. A byte order mark at the start is skipped, and columns count characters.
-- An explanation lists other rules from the strongest down. Only the first that lacks the right states is said to be sure of winning if it matched.
+- An explanation lists other rules from the strongest down. Of those that lack the right states, only the first that could match is said to be sure of winning if it did.
+- A selector that can never match still compiles, and its states are relevant as any other's are. An explanation only lists it where it fits the path and would beat the winner. If several of its states clash, it names that of the leftmost `:!s` that does.
 - An explanation has a line for each state that passes down, if an ancestor has it and the widget itself doesn't, whether or not a rule tests it. It names the nearest ancestor that has the state itself. These lines are in the sheet's order, after the origin's tokens and before the other rules.
 - A size with more than three decimals is refused, even if they're zeros, and never rounded.
 - A size may have a sign, and needs digits on only one side of its point, as in `-.5px` or `+1.px`.

@@ -85,6 +85,7 @@ Dialog#save > Row Button.primary:hover:!disabled { background: $accent; }
 - **Values** are colors (`#rgb`, `#rgba`, `#rrggbb` or `#rrggbbaa`) and sizes (`0`, or `px` with up to three decimals and no exponent). A token or a property keeps the kind that it's declared with.
 - **Selectors** have a type or `*`, an `#id`, any `.classes`, and states that have to be on (`:hover`) or off (`:!hover`). A space means any ancestor, and `>` means the parent. A comment isn't a space, so `Button/*.primary*/:hover` means `Button:hover`, and `Dialog/**/Button` is refused. Names are made of ASCII letters, digits, `-` and `_`, and case matters.
 - **A state passes down** if a `@pass-down` line names it, anywhere in the sheet. It then counts as on for a widget if that widget or any of its ancestors has it, in every part of every selector. Nothing inside can switch it off, and it never passes up. An explanation says where it comes from, as in `disabled passes down from Panel[1]`. Other states need no declaring.
+- **A selector can never match** if one part has both `:s` and `:!s`, or if `s` passes down, one part has `:s` and a later part has `:!s`. So `Panel:disabled Button:!disabled` can't keep a button live. The sheet still compiles, and where that rule would beat the winner, an explanation says that it `can never match Button[1], since it needs disabled both on and off`.
 - **The winner** has the most ids, then the most classes and states, then the most types. The later rule wins a tie. If no rule matches, an inherited property comes from the nearest ancestor that has one, and otherwise a property has its initial value.
 - **A widget's theme** is the nearest one on its path, or else `base`. Its tokens are looked up there, even those that it inherits. A theme extends `base` or an earlier theme.
 - **A widget's modes** are the nearest one on its path for each axis. They come before the theme, for every token along a chain, and of several that set a token, the later in the sheet wins. Like a theme, a mode only changes existing tokens. It extends nothing.
@@ -107,7 +108,7 @@ These hold for every sheet and every path, with two gaps that they all share. Re
 ## What's only tested
 - **Reading a sheet.** Random sheets are written out and read back, with comments wherever they may stand, and with one that's never closed. They're saved with each kind of line ending. Damaged ones are tried too, and so are random bytes, where a plain decoder says at which line and column they stop being UTF-8.
 - **Refusing mistakes other than cycles and bad UTF-8, and which is reported where.** Mistakes are put in random sheets, and a plain model says which to expect. It also checks the theme, tokens, modes and place that are given for a loop.
-- **What `explain` says.** Each line is compared with a plain model, as is every field of a style, on random sheets that mix themes, modes, tokens, selector lists, inheritance and states that pass down. Where it says that a rule would win if it matched, that's tried in every combination of states. It says so even of a rule that no states could make match.
+- **What `explain` says.** Each line is compared with a plain model, as is every field of a style, on random sheets that mix themes, modes, tokens, selector lists, inheritance and states that pass down. Where it says that a rule would win if it matched, or that it can never match, that's tried in every combination of states.
 - **The C++ header,** including `needs_restyle`, threads that share a sheet, and running out of memory at each allocation. The UTF-8 of a widget's text and a property's name is checked at run time. The header throws `style::Error` if any check fails.
 - **Toolkits and plugins.** `test/parts.sh` has a program, its toolkit or its plugin compile random sheets, and any of the three use them, optimized or not. Each answer and error is compared with a single program's. That's only been tried with GCC on Linux.
 

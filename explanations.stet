@@ -57,15 +57,15 @@ fn passing_lines(path: [Widget], passed: Set<Text>) -> List<Text> {
   })
 }
 
-// Describes, from the strongest down, the rules that outrank the winner but lack the right states,
-// and those that match but lose.
+// Describes, from the strongest down, the rules that outrank the winner but lack the right states
+// or need impossible ones, and those that match but lose.
 fn Sheet.rival_lines(self, path: [Widget], property: Size) -> List<Text> {
   var candidates = @cascade.candidates(path)
   winner = @cascade.winners(path, candidates)[property]
   candidates.sort()
   candidates.dedup()
 
-  var lines = List<Text>()
+  var lines = List<Text>(), could_stronger_match = false
   for candidate in reverse candidates {
     rule = @cascade.rules.all[candidate.rule]
     declaration = rule.declarations.get(property) else continue
@@ -78,9 +78,14 @@ fn Sheet.rival_lines(self, path: [Widget], property: Size) -> List<Text> {
         lines.push("{rival} matches {widget}, but {why_beaten(candidate, best)}")
       }
     } else if not rule.selector.relevant_states(path, candidate.depth).is_empty() {
-      // The states that make this one match may do the same for one that's already listed.
-      caveat = if lines.is_empty() { "" } else { ", unless a stronger rule matched too" }
-      lines.push("{rival} would win if states made it match {widget}{caveat}")
+      if rule.selector.clashing_state(@cascade.passed_states) is some(state) {
+        lines.push("{rival} can never match {widget}, since it needs {state} both on and off")
+      } else {
+        // The states that make this one match may do the same for a stronger one.
+        caveat = if could_stronger_match { ", unless a stronger rule matched too" } else { "" }
+        lines.push("{rival} would win if states made it match {widget}{caveat}")
+        could_stronger_match = true
+      }
     }
   }
 

@@ -114,6 +114,26 @@ pub fn Selector.relevant_states(self, path: [Widget], depth: Size) -> List<Widge
   states
 }
 
+// Returns a state that the selector needs both on and off for one widget, so that it can never
+// match. Of several, it's that of the leftmost `:!` test that clashes.
+pub fn Selector.clashing_state(self, passed: Set<Text>) -> Str? {
+  from self
+
+  var last_part_with = Map<Str, Size>()
+  for index, part in @parts {
+    for test in part.states {
+      if test.is_on { last_part_with[test.state] = index }
+    }
+
+    for test in part.states {
+      at = last_part_with.get(test.state) else continue
+      if not test.is_on and (at == index or passed.has(test.state)) { return test.state }
+    }
+  }
+
+  none
+}
+
 spec fn is_row(row: [Bool], parts: [Part], index: Int, path: [Widget], depth: Int) -> Bool {
   row.size == depth + 1
     and every at in 0..=depth { row[at] == can_place(parts, index, path, at, false) }

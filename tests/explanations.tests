@@ -6,6 +6,7 @@ import /core/widget { Widget }
 import /style_resolver { Origin, Sheet }
 import ./drafts { Draft, one_of, random_draft, state_names }
 import ./helpers { selector_of }
+import ./model
 
 // A rule as an explanation names it, with the depth of the widget that it's tried on.
 data Rival { selector: Text, line: Int, depth: Size }
@@ -57,7 +58,7 @@ test "a rule that's said to win if it matched does so, in whatever states it mat
     for line in sheet.explain(path, property.initial.name).lines() {
       rival = rival_in(line) else continue
       would_win = line.contains("would win")
-      expect rival.matches(draft, path) == not would_win
+      expect rival.matches(draft, path) == not (would_win or line.contains("can never match"))
       if not would_win { continue }
 
       for other in others.filter(each => rival.matches(draft, each)) {
@@ -94,8 +95,11 @@ test "a rule is offered a win if some states make it match, and otherwise can ne
   path = draft.random_path(edit rng, 4)
   others = with_any_states(path).map(each => draft.copy_states(each))
   for property in draft.properties {
+    text = sheet.explain(path, property.initial.name)
+    expect text == model.explanation(draft, path, property)
+
     var has_stronger = false
-    for line in sheet.explain(path, property.initial.name).lines() {
+    for line in text.lines() {
       rival = rival_in(line) else continue
       if rival.matches(draft, path) { continue }
 

@@ -232,7 +232,24 @@ pub fn answer(draft: Draft, path: [Widget], property: Property) -> Answer {
   Answer { name: setting.name, rule, line: setting.line, trail, states: states.keys().sorted() }
 }
 
-// Says what became of each attempt but the winner, leaving out those that could never win.
+// Lists from left to right each `:!s` whose step has `:s` too, or comes after one that passes it
+// down.
+fn clashes(draft: Draft, steps: [Step]) -> List<Text> {
+  var states = List<Text>()
+  for at, step in steps {
+    for (sigil, state) in step.tests {
+      if sigil == ":!"
+          and switches(draft, state, at).any(other => steps[other].tests.has((":", state))) {
+        states.push(state)
+      }
+    }
+  }
+
+  states
+}
+
+// Says what became of each attempt but the winner, leaving out those that don't fit the path, and
+// weaker ones that don't match.
 fn rival_lines(draft: Draft, path: [Widget], property: Property) -> List<Text> {
   var lines = List<Text>(), winner: Attempt? = none
   for attempt in attempts(draft, path, property) {
@@ -240,7 +257,13 @@ fn rival_lines(draft: Draft, path: [Widget], property: Property) -> List<Text> {
     widget = label(path, attempt.depth)
     if not is_match(draft, attempt.steps, path, attempt.depth) {
       if winner is none and not placements(attempt.steps, path, attempt.depth).is_empty() {
-        ending = if lines.size > 0 { ", unless a stronger rule matched too" } else { "" }
+        if clashes(draft, attempt.steps).first() is some(state) {
+          lines.push("{rival} can never match {widget}, since it needs {state} both on and off")
+          continue
+        }
+
+        is_first = not lines.any(line => line.contains("would win"))
+        ending = if is_first { "" } else { ", unless a stronger rule matched too" }
         lines.push("{rival} would win if states made it match {widget}{ending}")
       }
     } else if winner is some(best) {

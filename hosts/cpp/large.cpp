@@ -170,6 +170,16 @@ static bool passes_many_states_down() {
   return text.rfind("p is 7px", 0) == 0 && std::count(text.begin(), text.end(), '\n') == 100003;
 }
 
+// Only the last of the selector's states clashes.
+static bool finds_a_clash_among_many_states() {
+  std::string source = "@pass-down s99999; @property p: 0; Root";
+  for (int i = 0; i < 100000; i++) source += ":s" + to_string(i);
+  source += " Row";
+  for (int i = 0; i < 100000; i++) source += ":!s" + to_string(i);
+  std::string text = style::Sheet(source + " { p: 7px }").explain({{"Root"}, {"Row"}}, "p");
+  return text.find("can never match Row[1], since it needs s99999 both on and off\n") != std::string::npos;
+}
+
 int main() {
   bool is_right = resolves_a_design_system();
   is_right &= timed("A chain of 200,000 tokens", follows_a_long_chain);
@@ -182,5 +192,6 @@ int main() {
   is_right &= timed("A loop through 100,000 modes", refuses_a_long_loop_of_modes);
   is_right &= timed("A state that passes down 2,000 deep", passes_a_state_down_a_deep_path);
   is_right &= timed("100,000 states that pass down", passes_many_states_down);
+  is_right &= timed("A clash among 100,000 states", finds_a_clash_among_many_states);
   return is_right ? 0 : 1;
 }
