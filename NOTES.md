@@ -26,7 +26,7 @@ None.
 - Where a state that passes down is relevant, it's relevant on each of that widget's ancestors too, whichever of them have it now.
 - Values are colors and sizes, and nothing else.
 - There's no limit on memory or time, since a toolkit's own maintainers write its sheets. The costs of many themes or modes, long selector lists and deep paths, which README.md gives, are acceptable.
-- Types, ids, classes and states aren't declared. A widget may have ones that the sheet never mentions, and a misspelled one in a selector just doesn't match.
+- Types, ids, classes and states aren't declared. A widget may have ones that the sheet never mentions, and a misspelled one in a selector just doesn't match. A misspelled state in a `@pass-down` line compiles too, and the state that was meant doesn't pass down.
 - Only the theme that's in effect has to exist. An unknown theme on an ancestor is no error if a nearer widget names another.
 - For each axis, the nearest mode on the path is in effect. Nothing switches an axis off, so a sheet that needs a way back declares an empty mode.
 - A token takes its setting from the last mode in the sheet that's in effect and sets it, and otherwise from the theme.
@@ -37,7 +37,7 @@ None.
 - A loop's message names every mode with a setting that's a link of that loop, in the sheet's order, even if the theme or another mode has the same link. Its place is the last of those settings.
 - A sheet that isn't UTF-8 has a syntax mistake where its first invalid sequence starts. Overlong forms, surrogates and sequences that are cut short are all invalid.
 - A widget's text or a property's name that isn't UTF-8 gives a plain `style::Error`. That message and a sheet's both mention UTF-8.
-- A sheet's first mistake is reported, looking at its UTF-8 first, then syntax, tokens, each theme, each mode, loops through modes, properties, `@pass-down` lines and each rule. Within one of those, a name that's given twice is found first, and a cycle last.
+- A sheet's first mistake is reported, looking at its UTF-8 first, then syntax, tokens, each theme, each mode, loops through modes, properties, `@pass-down` lines and each rule. Within one of those, a name that's given twice is found first, and a cycle last. But a theme's unknown parent is reported after a repeat of the theme's name, and before any mistake in its settings.
 - In a selector, only white space outside comments means "any ancestor". The line end after a `//` comment counts, and one inside `/* */` doesn't.
 - A type or `*` with only comments between it and the piece before is a syntax mistake, at that type or `*`. So is a comment within a piece, as in `Button./* x */primary`, at the comment.
 - Wherever a comment may stand, a `/*` with no `*/` is a syntax mistake at the `/*`: "this comment is never closed". An earlier syntax mistake still comes first.

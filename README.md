@@ -119,6 +119,7 @@ Nothing limits a call's time or memory, and some inputs cost far more than their
 - Each theme keeps about 50 bytes for every token, so 500 themes and 5,000 tokens took 120 MB, and a 170 KB sheet with 5,000 of each took 1.2 GB.
 - The modes' references are checked once for each theme, so 500 themes with 100,000 such references took 0.7 s to compile.
 - Each token on a chain is looked for in each mode that's in effect, so a chain through 5,000 modes took 40 ms to resolve, and one through 100,000 took 54 s.
+- Each property's origin lists its whole chain of tokens, so 2,000 properties on one chain of 2,000 tokens took about 1 s and 900 MB to resolve.
 - Each selector in a list keeps a copy of its block, so 100,000 selectors with 40 settings took 330 MB.
 - Each rule for an inherited property can take time in proportion to the square of a path's depth. With 100 rules like `Row:hover Row` that each set 8 such properties, resolving took 9 ms inside 30 rows, and 0.3 s inside 200.
 - A state that passes down is copied to each widget below it for the length of a call, so 1,000 of them at the root of a path 2,000 deep took 90 ms and 80 MB.
