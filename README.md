@@ -103,6 +103,7 @@ These hold for every sheet and every path, with two gaps that they all share. Re
 - **A mode changes only its own tokens.** Changing one axis's mode leaves a property's value and origin alone, unless the old or the new mode sets a token that the origin lists. Modes never change which rule wins, or which states are relevant.
 - **Unreported states change nothing.** However many states outside a style's `relevant_states` change, it keeps its theme, modes, values, origins and relevant states. In the same way, a property stays as it is while the states in its `depends_on` do.
 - **The reported states are those that the winning rule tests, or a rule that would beat it,** wherever that rule's types, ids and classes fit. A state that passes down is reported on that widget's ancestors too. A reported state may still change nothing. That the lists are sorted and have no repeats is only tested.
+- **The check for a selector that can never match is exact** ([core/clashes.stet](core/clashes.stet)). If it finds a state that's needed both on and off, the selector matches in no states. If it doesn't, some states make the selector match wherever its types, ids and classes fit. That an explanation reports what the check found, and names the leftmost clash, is only tested.
 - **Resolving and explaining never hit an internal error, and no call loops forever.** That says nothing about running out of memory, or about how long a call takes. Compiling can't hit one either, except where it works out a theme's tokens, looks for or reports a cycle, or counts a selector's classes and states. Those steps are checked at run time, and a failed check throws `style::Error`.
 
 ## What's only tested

@@ -1,5 +1,6 @@
 // Selectors, such as `Dialog > Button.primary:hover`, and the widgets that they match.
 
+import ./clashes { clashes_at, has_no_clash, needs }
 import ./matching { can_place, has_names, has_states, is_match, is_tested, is_used, joins }
 import ./precedence { is_specificity_of }
 import ./widget { Widget, WidgetState }
@@ -118,14 +119,29 @@ pub fn Selector.relevant_states(self, path: [Widget], depth: Size) -> List<Widge
 // match. Of several, it's that of the leftmost `:!` test that clashes.
 pub fn Selector.clashing_state(self, passed: Set<Text>) -> Str? {
   from self
+  claim (result is none) == has_no_clash(@parts, passed, @parts.size)
+  claim if result is some(state) {
+    any index in 0..@parts.size { clashes_at(@parts, passed, index, state) }
+  }
 
   var last_part_with = Map<Str, Size>()
   for index, part in @parts {
+    invariant has_no_clash(@parts, passed, index)
+    invariant every state, at in last_part_with { at < index and needs(@parts[at], state, true) }
+    invariant every earlier in 0..index {
+      every test in @parts[earlier].states { not test.is_on or last_part_with.has(test.state) }
+    }
+
     for test in part.states {
       if test.is_on { last_part_with[test.state] = index }
     }
 
-    for test in part.states {
+    prove every test in part.states { not test.is_on or last_part_with.get(test.state) == index }
+    for done, test in part.states {
+      invariant every each in 0..done {
+        part.states[each].is_on or not clashes_at(@parts, passed, index, part.states[each].state)
+      }
+
       at = last_part_with.get(test.state) else continue
       if not test.is_on and (at == index or passed.has(test.state)) { return test.state }
     }
