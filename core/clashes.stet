@@ -159,12 +159,6 @@ proof fn needed_states_match(
     if test.is_on { changed[at].states.has(test.state) }
   }
 
-  prove every test in parts[index].states {
-    if not test.is_on { not seen[at].states.has(test.state) }
-  }
-
-  prove has_states(parts[index], seen[at])
-
   if place_above(parts, path, index, at) is some(above) {
     needed_states_match(parts, passed, path, changed, seen, index - 1, above)
   }

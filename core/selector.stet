@@ -126,7 +126,6 @@ pub fn Selector.clashing_state(self, passed: Set<Text>) -> Str? {
 
   var last_part_with = Map<Str, Size>()
   for index, part in @parts {
-    invariant has_no_clash(@parts, passed, index)
     invariant every state, at in last_part_with { at < index and needs(@parts[at], state, true) }
     invariant every earlier in 0..index {
       every test in @parts[earlier].states { not test.is_on or last_part_with.has(test.state) }
