@@ -88,7 +88,7 @@ Dialog#save > Row Button.primary:hover:!disabled { background: $accent; }
 - **A selector can never match** if one part has both `:s` and `:!s`, or if `s` passes down, one part has `:s` and a later part has `:!s`. So `Panel:disabled Button:!disabled` can't keep a button live. The sheet still compiles, and where that rule would beat the winner, an explanation says that it `can never match Button[1], since it needs disabled both on and off`.
 - **The winner** has the most ids, then the most classes and states, then the most types. The later rule wins a tie. If no rule matches, an inherited property comes from the nearest ancestor that has one, and otherwise a property has its initial value.
 - **A widget's theme** is the nearest one on its path, or else `base`. Its tokens are looked up there, even those that it inherits. A theme extends `base` or an earlier theme.
-- **A widget's modes** are the nearest one on its path for each axis. They come before the theme, for every token along a chain, and of several that set a token, the later in the sheet wins. Like a theme, a mode only changes existing tokens. It extends nothing.
+- **A widget's modes** are the nearest one on its path for each axis. They come before the theme, for every token along a chain, even one that the widget inherits. Of several that set a token, the later in the sheet wins. Like a theme, a mode only changes existing tokens. It extends nothing.
 - **A sheet is refused** for bytes that aren't UTF-8, a comment that's never closed, a token cycle in any theme, an unknown token, property or parent theme, a name that's declared or set twice, or a value of the wrong kind.
 - **Modes can't close a loop.** There are too many mixes to try each. So for each theme, its references are put together with those of every mode, and a loop among them is refused as a token cycle, **even if no single mix has that loop.** For example, `contrast=high` can't set `a: $b` if `contrast=low` sets `b: $a`, though the two never apply together.
 
@@ -102,7 +102,7 @@ These hold for every sheet and every path, with two gaps that they all share. Re
 - **A sheet with a token cycle in any theme is refused,** and so is one with a loop through its modes, or one that isn't UTF-8. That a sheet with no mistakes is accepted is only tested.
 - **A mode changes only its own tokens.** Changing one axis's mode leaves a property's value and origin alone, unless the old or the new mode sets a token that the origin lists. Modes never change which rule wins, or which states are relevant.
 - **Unreported states change nothing.** However many states outside a style's `relevant_states` change, it keeps its theme, modes, values, origins and relevant states. In the same way, a property stays as it is while the states in its `depends_on` do.
-- **The reported states are those that the winning rule tests, or a rule that would beat it,** wherever that rule's types, ids and classes fit. A state that passes down is reported on that widget's ancestors too. A reported state may still change nothing. That the lists are sorted and have no repeats is only tested.
+- **The reported states are those that the winning rule tests, or a rule that would beat it,** wherever that rule's types, ids and classes fit. A state that passes down is reported on that widget's ancestors too, whichever of them have it now. A reported state may still change nothing. That the lists are sorted and have no repeats is only tested.
 - **The check for a selector that can never match is exact** ([core/clashes.stet](core/clashes.stet)). If it finds a state that's needed both on and off, the selector matches in no states. If it doesn't, some states make the selector match wherever its types, ids and classes fit. That an explanation reports what the check found, and names the leftmost clash, is only tested.
 - **Resolving and explaining never hit an internal error, and no call loops forever.** That says nothing about running out of memory, or about how long a call takes. Compiling can't hit one either, except where it works out a theme's tokens, looks for or reports a cycle, or counts a selector's classes and states. Those steps are checked at run time, and a failed check throws `style::Error`.
 
@@ -116,7 +116,7 @@ These hold for every sheet and every path, with two gaps that they all share. Re
 ## Speed
 With 10,000 rules, 2,000 tokens, 20 themes and 40 properties, compiling took about 50 ms, and resolving a widget 12 deep about 90 µs (hosts/cpp/large.cpp). Three modes in effect added about 2% to that, and two states that pass down about 10%. With 2,000 tokens, 20 themes and 90 modes, compiling took 2 ms.
 
-Nothing limits a call's time or memory, and some inputs cost far more than their size:
+Nothing limits a call's time or memory, since a toolkit's own maintainers write its sheets. Some inputs cost far more than their size, and these costs are accepted:
 - Each theme keeps about 50 bytes for every token, so 500 themes and 5,000 tokens took 120 MB, and a 170 KB sheet with 5,000 of each took 1.2 GB.
 - The modes' references are checked once for each theme, so 500 themes with 100,000 such references took 0.7 s to compile.
 - Each token on a chain is looked for in each mode that's in effect, so a chain through 5,000 modes took 40 ms to resolve, and one through 100,000 took 54 s.
