@@ -57,6 +57,13 @@ test "a path needs a widget, and a theme that the sheet has" {
   expect sheet_with("").resolve(path_of("Dialog@drak Button")) fails :unknown_theme("drak")
 }
 
+test "only the theme that's in effect has to exist" {
+  sheet = Sheet.compile("@token gap: 1px; @theme dark \{ gap: 2px; } @property padding: $gap;")
+  style = sheet.resolve(path_of("Window@drak Dialog@dark Button"))
+  expect style.properties[0].value == :size(2) and style.theme == "dark"
+  expect sheet.resolve(path_of("Window@dark Dialog@drak Button")) fails :unknown_theme("drak")
+}
+
 test "a mistake in a rule or a property is refused" {
   expect sheet_with("A \{ color }") fails CompileError { problem: :syntax, line: 4, column: 11, .. }
   expect sheet_with(
@@ -169,4 +176,16 @@ test "an explanation doesn't promise a win to a rule that a stronger one would b
       depends on hover of Button[0]
 
     """
+}
+
+test "an explanation shows a value in one spelling, however it was written" {
+  (written, shown) = each(
+    ("-.5px", "-0.5px"),
+    ("+1.px", "1px"),
+    ("100.000px", "100px"),
+    ("#ABCD", "#aabbccdd"),
+    ("#abcf", "#aabbcc"),
+  )
+  text = Sheet.compile("@property p: {written};").explain(path_of("Button"), "p")
+  expect text.lines()[0] == "p is {shown} in theme base"
 }

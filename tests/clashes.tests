@@ -86,3 +86,17 @@ test "a rule that can never match is listed at each widget where it would beat t
 
     """
 }
+
+test "a selector that can never match has its states reported, and the rest of its list works" {
+  sheet = Sheet.compile("""
+    @pass-down busy; @property border: 0;
+    Row:busy > Button:!busy, Button:hover \{ border: 1px; }
+    """)
+  expect sheet.explain(path_of("Row Button:hover"), "border") == """
+    border is 1px in theme base
+      set by `Button:hover` on line 2
+      `Row:busy > Button:!busy` on line 2 can never match Button[1], since it needs busy both on and off
+      depends on busy of Row[0], busy of Button[1], hover of Button[1]
+
+    """
+}

@@ -61,3 +61,17 @@ fn describes_a_loop(error: CompileError, draft: Draft, theme: Str) -> Bool {
     and error.message == "theme {theme} has a token cycle with {modes.join(", ")}: ${chain}"
     and (error.line, error.column) == (line, 2)
 }
+
+test "a loop's message names a mode even if the theme has the same link" {
+  source = """
+    @token a: $b; @token b: 0;
+    @mode x=on \{ b: $a; }
+    @mode y=on \{ a: $b; }
+    """
+  expect Sheet.compile(source) fails CompileError {
+    problem: :token_cycle,
+    message: "theme base has a token cycle with x=on, y=on: $a -> $b -> $a",
+    line: 3,
+    column: 14,
+  }
+}

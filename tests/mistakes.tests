@@ -199,3 +199,20 @@ test "a mistake in the syntax is reported before any other" {
     ..,
   }
 }
+
+test "an unknown parent comes after a repeat of the theme's name, and before its settings" {
+  theme = "@theme dark extends nope \{ gap: 1px; gap: 2px; }"
+  expect Sheet.compile("@token gap: 0;\n{theme}") fails CompileError {
+    problem: :unknown_name,
+    message: "there's no theme nope before dark",
+    line: 2,
+    column: 8,
+  }
+
+  expect Sheet.compile("@token gap: 0; @theme dark \{}\n{theme}") fails CompileError {
+    problem: :duplicate_name,
+    message: "there's already a theme dark",
+    line: 2,
+    column: 8,
+  }
+}

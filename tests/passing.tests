@@ -64,6 +64,14 @@ test "other states don't pass down" {
   expect look(sheet_with(""), "Window Panel:hover Button") == ["#ffffff", "0px", "#202124"]
 }
 
+test "a misspelled state compiles, and the one that was meant doesn't pass down" {
+  sheet =
+    Sheet.compile("@pass-down disabeld; @property border: 0; Button:disabled \{ border: 1px; }")
+  style = sheet.resolve(path_of("Panel:disabled Button"))
+  expect style.properties[0].value == :size(0)
+  expect style.relevant_states.map(each => "{each.depth}:{each.state}") == ["1:disabled"]
+}
+
 test "a state passes to every part of a selector, and to an ancestor that gives a property" {
   expect look(sheet_with(""), "Window Panel:disabled Row Button")
     == ["#9aa0a6 by 8 at 3", "1px by 9 at 3", "#9aa0a6 by 10 at 2"]

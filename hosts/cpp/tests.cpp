@@ -90,6 +90,28 @@ static void a_refused_path_throws_and_leaves_the_sheet_usable() {
   EXPECT(sheet.resolve(path).theme == "dark");
 }
 
+static void a_refused_path_names_its_first_unknown_theme_or_mode_in_effect() {
+  style::Sheet sheet("@token gap: 1px; @theme dark { gap: 2px; } @property padding: $gap;");
+  auto refusal = [&](const style::Path &refused) -> std::string {
+    auto error = thrown<style::ResolveError>([&] { sheet.resolve(refused); });
+    return error ? error->what() : "none";
+  };
+
+  style::Path themed = {{"Window", "", {}, {}, "drak"}, {"Dialog", "", {}, {}, "dark"}, {"Button"}};
+  style::Style style = sheet.resolve(themed);
+  EXPECT(style.at("padding").pixels() == 2 && style.theme == "dark");
+  std::swap(themed[0].theme, themed[1].theme);
+  EXPECT(refusal(themed) == "there's no theme drak");
+
+  // One widget's axes count in the order of their std::map, and an ancestor's come before them.
+  style::Path with_modes = {{"Window"}, {"Dialog"}, {"Button"}};
+  with_modes[2].modes = {{"zoom", "big"}, {"motion", "off"}};
+  EXPECT(refusal(with_modes) == "there's no mode motion=off");
+  with_modes[2].modes = {{"motion", "off"}};
+  with_modes[0].modes = {{"zoom", "big"}};
+  EXPECT(refusal(with_modes) == "there's no mode zoom=big");
+}
+
 static void threads_share_a_sheet() {
   style::Sheet sheet(source);
   std::vector<std::thread> threads;
@@ -114,5 +136,6 @@ int main() {
   disabling_a_panel_restyles_what_is_in_it();
   a_refused_sheet_throws();
   a_refused_path_throws_and_leaves_the_sheet_usable();
+  a_refused_path_names_its_first_unknown_theme_or_mode_in_effect();
   threads_share_a_sheet();
 }
