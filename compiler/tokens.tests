@@ -3,23 +3,6 @@ import ./errors { CompileError }
 
 fn tokens_of(source: Str) -> Tokens { compile_tokens(read_sheet(source), LineIndex.new(source)) }
 
-fn Tokens.shown(self, theme: Str, token: Str) -> Text? {
-  "{@themes[try @theme_numbers.get(theme)].value_of(:token(try @numbers.get(token)))}"
-}
-
-test "a reference follows the theme, and a theme keeps what it doesn't change" {
-  tokens = tokens_of("""
-    @token accent: $blue; @token blue: #00f; @token gap: 4px;
-    @theme dark \{ blue: #88f; }
-    @theme roomy extends dark \{ gap: 8px; }
-    @theme wide \{ gap: 9px; }
-    """)
-  expect tokens.shown("base", "accent") == "#0000ff"
-  expect tokens.shown("dark", "accent") == "#8888ff" and tokens.shown("dark", "gap") == "4px"
-  expect tokens.shown("roomy", "accent") == "#8888ff" and tokens.shown("roomy", "gap") == "8px"
-  expect tokens.shown("wide", "accent") == "#0000ff"
-}
-
 test "a cycle is refused, and its message has only the tokens on it" {
   expect tokens_of("@token a: $a;") fails CompileError { problem: :token_cycle, .. }
   expect tokens_of("@token lead: $a;\n@token a: $b; @token b: $a;") fails CompileError {
@@ -41,11 +24,6 @@ test "a cycle that takes several themes to close is refused" {
     line: 3,
     ..,
   }
-}
-
-test "references that run opposite ways in different themes aren't a cycle" {
-  tokens = tokens_of("@token a: $b; @token b: 1px; @theme flipped \{ b: $a; a: 2px; }")
-  expect tokens.shown("base", "a") == "1px" and tokens.shown("flipped", "b") == "2px"
 }
 
 test "a name that's unknown is refused" {

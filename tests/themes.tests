@@ -3,6 +3,32 @@ import /compiler/errors { CompileError }
 import /core/widget { Widget }
 import /style_resolver { Sheet }
 
+// Returns the value that a widget in some theme gets from a token.
+fn value_in(source: Str, theme: Str, token: Str) -> Text {
+  sheet = Sheet.compile("{source} @property p: ${token};")
+  "{sheet.resolve([Widget { type_name: "A", theme }]).properties[0].value}"
+}
+
+test "a reference follows the theme, and a theme keeps what it doesn't change" {
+  source = """
+    @token accent: $blue; @token blue: #00f; @token gap: 4px;
+    @theme dark \{ blue: #88f; }
+    @theme roomy extends dark \{ gap: 8px; }
+    @theme wide \{ gap: 9px; }
+    """
+  expect value_in(source, "base", "accent") == "#0000ff"
+  expect value_in(source, "dark", "accent") == "#8888ff"
+  expect value_in(source, "dark", "gap") == "4px"
+  expect value_in(source, "roomy", "accent") == "#8888ff"
+  expect value_in(source, "roomy", "gap") == "8px"
+  expect value_in(source, "wide", "accent") == "#0000ff"
+}
+
+test "references that run opposite ways in different themes aren't a cycle" {
+  source = "@token a: $b; @token b: 1px; @theme flipped \{ b: $a; a: 2px; }"
+  expect value_in(source, "base", "a") == "1px" and value_in(source, "flipped", "b") == "2px"
+}
+
 const token_count = 4
 
 // A definition is a token's number, or else a size, which is 100 or more.
