@@ -4,21 +4,6 @@
 part of style_resolver
 
 // **A sheet with a token cycle in any theme is refused,** even if nothing uses the theme or token.
-pub proof fn no_cycle_is_accepted(source: [u8], theme: Size, token: Size) {
-  claim if read_sheet(plain_text(source)) returns syntax and Sheet.compile(source) returns _ {
-    if theme <= syntax.themes.size and token < syntax.tokens.size {
-      has_end(syntax, theme, syntax.tokens[token].name, syntax.tokens.size)
-    }
-  }
-
-  if read_sheet(plain_text(source)) returns syntax
-      and Sheet.compile(source) returns sheet
-      and sheet.tokens.themes.get(theme)?.lookup(:token(token)) is some(value) {
-    lines = LineIndex.new(plain_text(source))
-    end_is_as_written(sheet.tokens, syntax, lines, theme, token, value, syntax.tokens.size)
-  }
-}
-
 // **So is one where a theme's references and those of all the modes form a loop.**
 pub proof fn no_loop_is_accepted(source: [u8], theme: Size, token: Size) {
   claim if read_sheet(plain_text(source)) returns syntax and Sheet.compile(source) returns _ {
@@ -314,25 +299,6 @@ proof fn step_is_as_written(
 
   setter_is_last_in_effect(sheet, path, mix, token)
   prove sheet.setter(mix, token) == mode_owner(syntax, path, step.name)
-}
-
-proof fn end_is_as_written(
-  tokens: Tokens,
-  syntax: SheetSyntax,
-  lines: LineIndex,
-  theme: Size,
-  token: Size,
-  value: Value,
-  limit: Int,
-) {
-  decreases limit
-  require has_themes(tokens, syntax, 1 + syntax.themes.size, lines) and theme < tokens.themes.size
-  require leads_to(tokens.themes[theme].definitions, token, value, limit)
-  claim has_end(syntax, theme, tokens.names[token], limit)
-
-  if tokens.themes[theme].definitions[token].expression is :token(next) {
-    end_is_as_written(tokens, syntax, lines, theme, next, value, limit - 1)
-  }
 }
 
 proof fn ends_are_as_written(

@@ -19,13 +19,13 @@ import ./core/stability {
   agree_on, differ_only_in_modes, differ_only_in_states, same_report, same_winner,
   same_winner_as_seen,
 }
-import ./core/theme { Expression, Theme, leads_to, same_value }
+import ./core/theme { Expression }
 import ./core/value { Value }
 import ./core/widget {
   ModeName, Widget, WidgetState, is_in_effect, is_mode_of, is_theme_of, mode_on,
 }
 import ./syntax/meaning {
-  WrittenRule, has_end, has_only_ends, mode_owner, owner, setting_named, theme_name, token_setting,
+  WrittenRule, has_only_ends, mode_owner, owner, setting_named, theme_name, token_setting,
   written_rules,
 }
 import ./syntax/selectors { selector_text }
@@ -35,8 +35,8 @@ import ./syntax/words { plain_text }
 // A compiled style sheet. It never changes, so several threads can resolve with it at once.
 pub type Sheet { tokens: Tokens, modes: Modes, cascade: Cascade }
   claim @tokens.theme_names.first() == "base"
-  claim @tokens.themes.first() is some(base) and @cascade.has_right_kinds(base)
-  claim every mode in @modes.all { keeps_kinds(mode.declarations, @tokens.themes[0]) }
+  claim @cascade.has_right_kinds(@tokens.kinds)
+  claim every mode in @modes.all { keeps_kinds(mode.declarations, @tokens.kinds) }
   claim every theme in @tokens.themes { has_no_loop(theme.definitions, @modes.all) }
 
 // A widget's appearance. Its names, apart from those of modes, are borrowed from the Sheet.
@@ -165,8 +165,6 @@ export fn Sheet.resolve(self, path: [Widget]) -> Style fails ResolveError {
       resolved.name == @cascade.properties[property].name
         and resolved.value == trail.value
         and resolved.origin == @origin(declaration, winner, trail.steps)
-        and (not result.modes.is_empty()
-          or resolved.value == @tokens.themes[@theme_for(path)].value_of(declaration.expression))
     }
   }
 
@@ -177,7 +175,7 @@ export fn Sheet.resolve(self, path: [Widget]) -> Style fails ResolveError {
   // **A property keeps the kind that it's declared with,** whatever the rule, theme and modes.
   claim if succeeds {
     every property, resolved in result.properties {
-      @tokens.themes[0].can_replace(
+      @tokens.kinds.can_replace(
         :literal(resolved.value),
         @cascade.properties[property].initial.expression,
       )

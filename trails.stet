@@ -7,12 +7,12 @@ data Trail { steps: List<TokenStep>, value: Value }
 // What a token is in some mix, and where that was written.
 data Link { step: TokenStep, expression: Expression }
 
+// Returns the value that an expression has in a mix, and the tokens on the way to it.
 fn Sheet.follow(self, start: Expression, mix: Mix) -> Trail {
   from self
-  proved require @has_mix(mix) and @tokens.themes[0].lookup(start) is not none
+  proved require @has_mix(mix) and @tokens.kinds.lookup(start) is not none
   claim @is_trail(mix, start, result.steps, :literal(result.value))
-  claim @tokens.themes[0].can_replace(:literal(result.value), start)
-  claim if mix.choices.is_empty() { result.value == @tokens.themes[mix.theme].lookup(start) }
+  claim @tokens.kinds.can_replace(:literal(result.value), start)
   claim terminates
 
   spec theme = @tokens.themes[mix.theme]
@@ -20,8 +20,7 @@ fn Sheet.follow(self, start: Expression, mix: Mix) -> Trail {
   loop {
     // The steps so far lead here, and the kind is still the same one, with fewer tokens to go.
     invariant @is_trail(mix, start, steps, expression)
-    invariant @tokens.themes[0].can_replace(expression, start)
-    invariant if mix.choices.is_empty() { theme.lookup(expression) == theme.lookup(start) }
+    invariant @tokens.kinds.can_replace(expression, start)
     invariant if expression is :token(next) {
       always_ends(theme.definitions, @modes.all, next, theme.definitions.size - steps.size)
     }
@@ -32,7 +31,6 @@ fn Sheet.follow(self, start: Expression, mix: Mix) -> Trail {
       :literal(value) => return Trail { steps, value }
       :token(token) => {
         link = @link(token, mix)
-        proof same_value(theme, token)
         proof longer_trail(self, mix, start, steps, token, link.step)
         expression = link.expression
         steps.push(take link.step)

@@ -15,7 +15,7 @@ pub fn compile_modes(blocks: [ModeBlock], tokens: Tokens, lines: LineIndex) -> M
   proved require tokens.themes.size > 0
   claim if succeeds { are_modes(result.all, blocks, tokens.names, lines) }
   claim if succeeds {
-    every mode in result.all { keeps_kinds(mode.declarations, tokens.themes[0]) }
+    every mode in result.all { keeps_kinds(mode.declarations, tokens.kinds) }
   }
 
   claim if succeeds {
@@ -41,7 +41,7 @@ pub fn compile_modes(blocks: [ModeBlock], tokens: Tokens, lines: LineIndex) -> M
 // Returns a mode's declarations, by the numbers of their tokens.
 fn compile_mode(settings: [Setting], tokens: Tokens, lines: LineIndex) -> Map<Size, Declaration> {
   proved require tokens.themes.size > 0
-  claim if succeeds { keeps_kinds(result, tokens.themes[0]) }
+  claim if succeeds { keeps_kinds(result, tokens.kinds) }
   claim if succeeds {
     are_token_declarations(result, settings, tokens.names, lines)
   }

@@ -15,7 +15,7 @@ import ./translation {
 pub fn compile_styles(syntax: SheetSyntax, tokens: Tokens, lines: LineIndex) -> Cascade {
   proved require tokens.themes.size > 0
   claim if succeeds { has_styles(result, syntax, tokens.names, lines) }
-  claim if succeeds { result.has_right_kinds(tokens.themes[0]) }
+  claim if succeeds { result.has_right_kinds(tokens.kinds) }
 
   numbers = number_names(syntax.properties.map(property => property.initial), lines)
   properties = syntax.properties.map(property => Property {
@@ -30,7 +30,7 @@ pub fn compile_styles(syntax: SheetSyntax, tokens: Tokens, lines: LineIndex) -> 
   var rules = Rules.new()
   for done, block in syntax.rules {
     invariant every rule in rules.all {
-      have_right_kinds(rule.declarations, properties, tokens.themes[0])
+      have_right_kinds(rule.declarations, properties, tokens.kinds)
     }
 
     invariant are_rules(
@@ -84,9 +84,11 @@ fn compile_block(
   lines: LineIndex,
 ) -> Map<Size, Declaration> {
   proved require is_numbering(numbers, properties.map(property => property.name))
-  proved require tokens.themes.first() is some(base)
-    and every property in properties { base.lookup(property.initial.expression) is not none }
-  claim if succeeds { have_right_kinds(result, properties, tokens.themes[0]) }
+  proved require tokens.themes.size > 0 and every property in properties {
+    tokens.kinds.lookup(property.initial.expression) is not none
+  }
+
+  claim if succeeds { have_right_kinds(result, properties, tokens.kinds) }
   claim if succeeds {
     are_declarations(result, settings, properties, tokens.names, lines)
   }

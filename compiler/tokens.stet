@@ -1,8 +1,9 @@
 // Compiles a sheet's tokens and themes.
 
 import scan { LineIndex }
-import /core/theme { Definition, Expression, Theme, allows_its_own }
-import /core/value { ValueKind }
+import /core/kinds { Kinds }
+import /core/loops { has_no_loop, order_rules_out_loops }
+import /core/theme { Definition, Expression, Theme, order_tokens }
 import /syntax/meaning { owner, setting_named }
 import /syntax/sheets { Setting, SheetSyntax, ThemeBlock }
 import ./errors { error_at }
@@ -15,6 +16,7 @@ const base_theme = "base"
 pub type Tokens {
   pub readonly names: List<Text>,
   numbers: Map<Text, Size>,
+  pub readonly kinds: Kinds = Kinds {},
   pub readonly themes: List<Theme> = [],
   pub readonly theme_names: List<Text> = [],
   pub readonly theme_numbers: Map<Text, Size> = Map(),
@@ -23,8 +25,10 @@ pub type Tokens {
   claim @themes.size == @theme_names.size
   claim every theme in @themes { theme.definitions.size == @names.size }
   claim every theme in @themes { is_credited_within(theme.definitions, @themes.size) }
+  // **No theme has a cycle.**
+  claim every theme in @themes { has_no_loop(theme.definitions, []) }
   // No theme turns a color into a size, or the reverse.
-  claim every theme in @themes { @themes[0].allows(theme.definitions) }
+  claim every theme in @themes { @kinds.allows(theme.definitions) }
 
 spec fn is_credited_within(definitions: [Definition], theme_count: Int) -> Bool {
   every definition in definitions { definition.theme < theme_count }
@@ -96,30 +100,21 @@ pub fn Tokens.expression(self, setting: Setting, lines: LineIndex) -> Expression
   }
 }
 
-// Refuses a setting that gives a color in place of a size, or the reverse. Themes pass this test
-// too, so an expression is the same kind in all of them as it is in the base.
+// Refuses a setting that gives a color in place of a size, or the reverse.
 pub fn Tokens.check_kind(self, setting: Setting, replaced: Expression, lines: LineIndex) {
-  proved require @themes.first()?.lookup(replaced) is not none
+  proved require @themes.size > 0 and @kinds.lookup(replaced) is not none
   claim if succeeds {
     every expression: Expression {
-      if stands_for(expression, setting.term, @names) {
-        @themes[0].can_replace(expression, replaced)
-      }
+      if stands_for(expression, setting.term, @names) { @kinds.can_replace(expression, replaced) }
     }
   }
 
-  wanted = @kind_of(replaced)
-  found = @kind_of(@expression(setting, lines))
+  wanted = @kinds.kind_of(replaced)
+  found = @kinds.kind_of(@expression(setting, lines))
   if found != wanted {
     message = "{setting.name} has to be a {wanted.name}, not a {found.name}"
     fail error_at(lines, setting.offset, :wrong_kind, message)
   }
-}
-
-fn Tokens.kind_of(self, expression: Expression) -> ValueKind {
-  proved require @themes.size > 0 and @themes[0].lookup(expression) is not none
-
-  @themes[0].value_of(expression).kind()
 }
 
 pub fn Tokens.number_of(self, name: Str, offset: Size, lines: LineIndex) -> Size {
@@ -161,7 +156,7 @@ fn Tokens.parent_of(self, block: ThemeBlock, lines: LineIndex) -> Size {
 // Returns a new theme's definitions, which are its parent's except where it has a setting.
 fn Tokens.override(self, parent: Size, settings: [Setting], lines: LineIndex) -> List<Definition> {
   require parent < @themes.size
-  claim if succeeds { @themes[0].allows(result) }
+  claim if succeeds { @kinds.allows(result) }
   claim if succeeds {
     result.size == @names.size and every token, definition in result {
       if setting_named(settings, @names[token]) is some(setting) {
@@ -196,6 +191,7 @@ fn Tokens.override(self, parent: Size, settings: [Setting], lines: LineIndex) ->
   definitions
 }
 
+// Refuses a theme that has a cycle. The first theme is the base, which gives each token its kind.
 fn Tokens.add_theme(
   edit self,
   name: Str,
@@ -205,7 +201,7 @@ fn Tokens.add_theme(
 ) {
   proved require not @theme_numbers.has(name) and definitions.size == @names.size
   proved require is_credited_within(definitions, @themes.size + 1)
-  proved require if @themes.first() is some(base) { base.allows(definitions) }
+  proved require @themes.is_empty() or @kinds.allows(definitions)
   claim if succeeds {
     @names == old @names
       and @theme_names == old @theme_names + [name]
@@ -213,7 +209,7 @@ fn Tokens.add_theme(
       and @themes[@themes.size - 1].definitions == old definitions
   }
 
-  theme = Theme.new(definitions) catch cycle {
+  order = order_tokens(definitions, []) catch cycle {
     names = cycle.tokens.map(token => @names[token])
     members = Set.of(names)
     culprit = settings.first_where(setting => members.has(setting.name))
@@ -222,10 +218,11 @@ fn Tokens.add_theme(
     fail error_at(lines, culprit.offset, :token_cycle, message)
   }
 
-  proof allows_its_own(theme)
+  proof order_rules_out_loops(definitions, [], [], order)
+  if @themes.is_empty() { @kinds = Kinds.new(definitions, order) }
   @theme_numbers[name] = @themes.size
   @theme_names.push(name)
-  @themes.push(theme)
+  @themes.push(Theme { definitions })
 }
 
 pub fn cycle_text(names: [Text]) -> Text { "${names.join(" -> $")} -> ${names[0]}" }

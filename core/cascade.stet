@@ -1,11 +1,11 @@
 // Decides which rule gives each property its value.
 
+import ./kinds { Kinds }
 import ./matching { is_tested }
 import ./passing { add_sources }
 import ./precedence { applies, is_genuine, is_relevant, is_reported, is_winner, loses_to, offers }
 import ./rules { Declaration, Rules }
 import ./selector { Specificity }
-import ./theme { Theme }
 import ./widget { Widget, WidgetState }
 
 pub data Property { name: Text, is_inherited: Bool, initial: Declaration }
@@ -21,19 +21,19 @@ pub Candidate is Ordered
 pub data Cascade { properties: List<Property>, passed_states: Set<Text>, rules: Rules }
 
 // Says that each declaration is for a property that exists, and is of that property's kind.
-pub spec fn Cascade.has_right_kinds(self, base: Theme) -> Bool {
-  every property in @properties { base.lookup(property.initial.expression) is not none }
-    and every rule in @rules.all { have_right_kinds(rule.declarations, @properties, base) }
+pub spec fn Cascade.has_right_kinds(self, kinds: Kinds) -> Bool {
+  every property in @properties { kinds.lookup(property.initial.expression) is not none }
+    and every rule in @rules.all { have_right_kinds(rule.declarations, @properties, kinds) }
 }
 
 pub spec fn have_right_kinds(
   declarations: Map<Size, Declaration>,
   properties: [Property],
-  base: Theme,
+  kinds: Kinds,
 ) -> Bool {
   every property, declaration in declarations {
     property < properties.size
-      and base.can_replace(declaration.expression, properties[property].initial.expression)
+      and kinds.can_replace(declaration.expression, properties[property].initial.expression)
   }
 }
 

@@ -2,14 +2,14 @@
 // try each, so the references of all the modes count at once.
 
 import ./mode { Mode }
-import ./theme { Definition, Theme, is_token_order, leads_to, order_tokens }
-import ./value { Value }
+import ./theme { Definition, Theme, is_token_order, order_tokens }
 
 // Each token refers to the next, and the last to the first, either in the theme or in a mode.
 pub data Loop { theme: Size, tokens: List<Size> }
 
 // Returns a loop in the first theme that has one.
 pub fn first_loop(themes: [Theme], modes: [Mode]) -> Loop? {
+  proved require every theme in themes { has_no_loop(theme.definitions, []) }
   claim if result is none {
     every theme in themes { has_no_loop(theme.definitions, modes) }
   }
@@ -21,13 +21,7 @@ pub fn first_loop(themes: [Theme], modes: [Mode]) -> Loop? {
       prove every token in 0..theme.definitions.size {
         always_ends(theme.definitions, modes, token, theme.definitions.size)
       } by {
-        ends_without_references(
-          theme.definitions,
-          modes,
-          token,
-          theme.value_of(:token(token)),
-          theme.definitions.size,
-        )
+        ends_without_references(theme.definitions, modes, token, theme.definitions.size)
       }
     }
 
@@ -39,9 +33,7 @@ pub fn first_loop(themes: [Theme], modes: [Mode]) -> Loop? {
       return Loop { theme: number, tokens: cycle.tokens }
     }
 
-    prove every at, token in order { always_ends(theme.definitions, modes, token, order.size) } by {
-      ends_in_order(theme.definitions, modes, references, order, at, order.size)
-    }
+    proof order_rules_out_loops(theme.definitions, modes, references, order)
   }
 
   none
@@ -100,19 +92,27 @@ pub spec fn may_refer(definitions: [Definition], modes: [Mode], token: Size, nex
     or any mode in modes { mode.declarations.get(token)?.expression == :token(next) }
 }
 
-proof fn ends_without_references(
-  definitions: [Definition],
-  modes: [Mode],
-  token: Int,
-  value: Value,
-  limit: Int,
-) {
+proof fn ends_without_references(definitions: [Definition], modes: [Mode], token: Int, limit: Int) {
   decreases limit
-  require has_references([], modes) and leads_to(definitions, token, value, limit)
+  require has_references([], modes) and always_ends(definitions, [], token, limit)
   claim always_ends(definitions, modes, token, limit)
 
-  if definitions[token].expression is :token(next) {
-    ends_without_references(definitions, modes, next, value, limit - 1)
+  if definitions[token].expression is :token(next) and next < definitions.size {
+    ends_without_references(definitions, modes, next, limit - 1)
+  }
+}
+
+pub proof fn order_rules_out_loops(
+  definitions: [Definition],
+  modes: [Mode],
+  references: [(Int, Int)],
+  order: [u32],
+) {
+  require has_references(references, modes) and is_token_order(order, definitions, references)
+  claim has_no_loop(definitions, modes)
+
+  prove every at, token in order { always_ends(definitions, modes, token, order.size) } by {
+    ends_in_order(definitions, modes, references, order, at, order.size)
   }
 }
 

@@ -1,7 +1,7 @@
 // A mode changes some tokens, whatever the theme is. Tokens are known here by their numbers.
 
+import ./kinds { Kinds }
 import ./rules { Declaration }
-import ./theme { Theme }
 import ./widget { ModeName }
 
 // `declarations` is keyed by the token's number.
@@ -26,8 +26,8 @@ pub fn Modes.add(edit self, take mode: Mode) {
 }
 
 // Says that each declaration is for a token that exists, and is of that token's kind.
-pub spec fn keeps_kinds(declarations: Map<Size, Declaration>, base: Theme) -> Bool {
+pub spec fn keeps_kinds(declarations: Map<Size, Declaration>, kinds: Kinds) -> Bool {
   every token, declaration in declarations {
-    base.can_replace(declaration.expression, :token(token))
+    kinds.can_replace(declaration.expression, :token(token))
   }
 }

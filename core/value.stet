@@ -16,8 +16,6 @@ pub fn Value.kind(self) -> ValueKind {
   }
 }
 
-pub spec fn is_same_kind(a: Value, b: Value) -> Bool { (a is :color(_)) == (b is :color(_)) }
-
 // Reads a color such as #1a73e8, or a size such as -1.5px.
 pub fn Value.parse(text: Str) -> Value? {
   if text.strip_prefix("#") is some(digits) { return :color(try parse_color(digits)) }

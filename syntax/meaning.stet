@@ -62,21 +62,9 @@ pub spec fn WrittenRule.applies(self, path: [Widget], depth: Int, property: Prop
     and (depth == path.size - 1 or property.is_inherited)
 }
 
-// Says that following a token's references in a theme gets to a value, through at most `limit`
-// tokens. That's false of a token on a cycle, whatever the limit.
-pub spec fn has_end(syntax: SheetSyntax, theme: Int, token: Str, limit: Int) -> Bool {
-  decreases limit
-
-  if limit <= 0 { return false }
-  setting = token_setting(syntax, theme, token) else return false
-  match setting.term {
-    :literal(_) => true
-    :token(next) => has_end(syntax, theme, next, limit - 1)
-  }
-}
-
-// Says the same of every way to follow references, where each step may take the theme's setting or
-// any mode's.
+// Says that following a token's references gets to a value through at most `limit` tokens, whether
+// each step takes the theme's setting or any mode's. Whatever the limit, that's false of a token on
+// a loop, including a cycle of the theme's own.
 pub spec fn has_only_ends(syntax: SheetSyntax, theme: Int, token: Str, limit: Int) -> Bool {
   decreases limit
 
