@@ -142,17 +142,17 @@ spec fn is_right_property(
 // applies.
 spec fn is_right_rule(
   rules: [WrittenRule],
-  path: [Widget],
+  seen: [Widget],
   property: PropertyLine,
   named: MatchedRule?,
 ) -> Bool {
   (named is none
       or (named is some(winner)
         and rules.get(winner.number) is some(rule)
-        and rule.applies(path, winner.depth, property)))
-    and every depth in 0..path.size {
+        and rule.applies(seen, winner.depth, property)))
+    and every depth in 0..seen.size {
       every number, rival in rules {
-        if rival.applies(path, depth, property) {
+        if rival.applies(seen, depth, property) {
           named is some(winner) and is_at_least(rules, winner, depth, number)
         }
       }

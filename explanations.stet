@@ -59,9 +59,9 @@ fn passing_lines(path: [Widget], passed: Set<Text>) -> List<Text> {
 
 // Describes, from the strongest down, the rules that outrank the winner but lack the right states
 // or need impossible ones, and those that match but lose.
-fn Sheet.rival_lines(self, path: [Widget], property: Size) -> List<Text> {
-  var candidates = @cascade.candidates(path)
-  winner = @cascade.winners(path, candidates)[property]
+fn Sheet.rival_lines(self, seen: [Widget], property: Size) -> List<Text> {
+  var candidates = @cascade.candidates(seen)
+  winner = @cascade.winners(seen, candidates)[property]
   candidates.sort()
   candidates.dedup()
 
@@ -69,15 +69,15 @@ fn Sheet.rival_lines(self, path: [Widget], property: Size) -> List<Text> {
   for candidate in reverse candidates {
     rule = @cascade.rules.all[candidate.rule]
     declaration = rule.declarations.get(property) else continue
-    if candidate == winner or not @cascade.reaches(candidate, property, path) { continue }
+    if candidate == winner or not @cascade.reaches(candidate, property, seen) { continue }
 
     rival = "`{rule.selector_text}` on line {declaration.line}"
-    widget = widget_text(path, candidate.depth)
+    widget = widget_text(seen, candidate.depth)
     if winner is some(best) and candidate < best {
-      if rule.selector.matches(path, candidate.depth) {
+      if rule.selector.matches(seen, candidate.depth) {
         lines.push("{rival} matches {widget}, but {why_beaten(candidate, best)}")
       }
-    } else if not rule.selector.relevant_states(path, candidate.depth).is_empty() {
+    } else if not rule.selector.tested_states(seen, candidate.depth).is_empty() {
       if rule.selector.clashing_state(@cascade.passed_states) is some(state) {
         lines.push("{rival} can never match {widget}, since it needs {state} both on and off")
       } else {

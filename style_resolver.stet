@@ -274,10 +274,10 @@ spec fn Sheet.can_resolve(self, path: [Widget]) -> Bool {
 
 // Says that the origin names the rule that has to win, and that each state that could unseat that
 // rule is reported.
-spec fn Sheet.is_decided(self, path: [Widget], property: Int, resolved: ResolvedProperty) -> Bool {
+spec fn Sheet.is_decided(self, seen: [Widget], property: Int, resolved: ResolvedProperty) -> Bool {
   winner = @winner_of(resolved.origin)
-  is_winner(@cascade, path, property, winner) and every state: WidgetState {
-    if is_reported(@cascade, path, property, winner, state) { resolved.depends_on.has(state) }
+  is_winner(@cascade, seen, property, winner) and every state: WidgetState {
+    if is_reported(@cascade, seen, property, winner, state) { resolved.depends_on.has(state) }
   }
 }
 

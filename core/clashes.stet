@@ -131,9 +131,9 @@ spec fn states_needed(parts: [Part], path: [Widget], index: Int, at: Int, depth:
 
 // Returns a place where the part before fits.
 spec fn place_above(parts: [Part], path: [Widget], index: Int, at: Int) -> Int? {
-  link = (try parts.get(index)).link
+  combinator = (try parts.get(index)).combinator
   range_list(0, at).find_where(above => {
-    joins(link, above, at) and can_place(parts, index - 1, path, above, false)
+    joins(combinator, above, at) and can_place(parts, index - 1, path, above, false)
   })
 }
 

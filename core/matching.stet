@@ -1,6 +1,6 @@
 // What it means for a selector to match, in the plainest terms. Only claims use this.
 
-import ./selector { Link, Part, Selector }
+import ./selector { Combinator, Part, Selector }
 import ./widget { Widget, WidgetState }
 
 pub spec fn has_names(part: Part, widget: Widget) -> Bool {
@@ -13,8 +13,8 @@ pub spec fn has_states(part: Part, widget: Widget) -> Bool {
   every test in part.states { widget.states.has(test.state) == test.is_on }
 }
 
-pub spec fn joins(link: Link, above: Int, below: Int) -> Bool {
-  if link == :child { above == below - 1 } else { above < below }
+pub spec fn joins(combinator: Combinator, above: Int, below: Int) -> Bool {
+  if combinator == :child { above == below - 1 } else { above < below }
 }
 
 // Says that a part can be placed at a depth, with the parts before it on that widget's ancestors.
@@ -31,7 +31,7 @@ pub spec fn can_place(
   has_names(parts[index], path[depth])
     and (not tests_states or has_states(parts[index], path[depth]))
     and (index == 0 or any above in 0..depth {
-      joins(parts[index].link, above, depth)
+      joins(parts[index].combinator, above, depth)
         and can_place(parts, index - 1, path, above, tests_states)
     })
 }
@@ -50,7 +50,7 @@ pub spec fn is_used(parts: [Part], index: Int, path: [Widget], at: Int, depth: I
   if not can_place(parts, index, path, at, false) { return false }
   if index == parts.size - 1 { return at == depth }
   any below in 0..=depth {
-    joins(parts[index + 1].link, at, below) and is_used(parts, index + 1, path, below, depth)
+    joins(parts[index + 1].combinator, at, below) and is_used(parts, index + 1, path, below, depth)
   }
 }
 

@@ -6,23 +6,23 @@ import ./selector { Selector, Specificity }
 import ./widget { Widget, WidgetState }
 
 // Says that a rule would give the path's last widget a property, if it matched at this depth.
-pub spec fn offers(cascade: Cascade, path: [Widget], property: Int, depth: Int, rule: Int) -> Bool {
+pub spec fn offers(cascade: Cascade, seen: [Widget], property: Int, depth: Int, rule: Int) -> Bool {
   0 <= property < cascade.properties.size
-    and 0 <= depth < path.size
+    and 0 <= depth < seen.size
     and 0 <= rule < cascade.rules.all.size
     and cascade.rules.all[rule].declarations.has(property)
-    and (depth == path.size - 1 or cascade.properties[property].is_inherited)
+    and (depth == seen.size - 1 or cascade.properties[property].is_inherited)
 }
 
 pub spec fn applies(
   cascade: Cascade,
-  path: [Widget],
+  seen: [Widget],
   property: Int,
   depth: Int,
   rule: Int,
 ) -> Bool {
-  offers(cascade, path, property, depth, rule)
-    and is_match(cascade.rules.all[rule].selector, path, depth)
+  offers(cascade, seen, property, depth, rule)
+    and is_match(cascade.rules.all[rule].selector, seen, depth)
 }
 
 pub spec fn id_count(selector: Selector) -> Int {
@@ -63,22 +63,22 @@ pub spec fn loses_to(cascade: Cascade, depth: Int, rule: Int, winner: Candidate?
 }
 
 // Says that a candidate is for a real widget and rule, and has that rule's specificity.
-pub spec fn is_genuine(cascade: Cascade, path: [Widget], candidate: Candidate) -> Bool {
-  candidate.depth < path.size
+pub spec fn is_genuine(cascade: Cascade, seen: [Widget], candidate: Candidate) -> Bool {
+  candidate.depth < seen.size
     and candidate.rule < cascade.rules.all.size
     and candidate.specificity == cascade.rules.all[candidate.rule].specificity
 }
 
 // Says that the winner applies, and that every other rule that applies loses to it. So the winner
 // is none only if no rule applies.
-pub spec fn is_winner(cascade: Cascade, path: [Widget], property: Int, winner: Candidate?) -> Bool {
+pub spec fn is_winner(cascade: Cascade, seen: [Widget], property: Int, winner: Candidate?) -> Bool {
   (winner is none
       or (winner is some(best)
-        and is_genuine(cascade, path, best)
-        and applies(cascade, path, property, best.depth, best.rule)))
-    and every depth in 0..path.size {
+        and is_genuine(cascade, seen, best)
+        and applies(cascade, seen, property, best.depth, best.rule)))
+    and every depth in 0..seen.size {
       every rule in 0..cascade.rules.all.size {
-        if applies(cascade, path, property, depth, rule) {
+        if applies(cascade, seen, property, depth, rule) {
           loses_to(cascade, depth, rule, winner)
             or (winner is some(best) and best.depth == depth and best.rule == rule)
         }
@@ -86,35 +86,35 @@ pub spec fn is_winner(cascade: Cascade, path: [Widget], property: Int, winner: C
     }
 }
 
-// Says that a state is tested by the winner, or by a rule that would beat it.
-pub spec fn is_relevant(
+// Says that a state is tested by a contender, which is the winner or a rule that would beat it.
+pub spec fn is_contender_state(
   cascade: Cascade,
-  path: [Widget],
+  seen: [Widget],
   property: Int,
   winner: Candidate?,
   state: WidgetState,
 ) -> Bool {
-  any depth in 0..path.size {
+  any depth in 0..seen.size {
     any rule in 0..cascade.rules.all.size {
-      offers(cascade, path, property, depth, rule)
+      offers(cascade, seen, property, depth, rule)
         and not loses_to(cascade, depth, rule, winner)
-        and is_tested(cascade.rules.all[rule].selector, path, depth, state)
+        and is_tested(cascade.rules.all[rule].selector, seen, depth, state)
     }
   }
 }
 
-// Says that a state is relevant itself, or passes down to a widget where it is.
+// Says that a contender tests a state, either on its own widget or on one that it passes down to.
 pub spec fn is_reported(
   cascade: Cascade,
-  path: [Widget],
+  seen: [Widget],
   property: Int,
   winner: Candidate?,
   state: WidgetState,
 ) -> Bool {
-  is_relevant(cascade, path, property, winner, state)
+  is_contender_state(cascade, seen, property, winner, state)
     or (cascade.passed_states.has(state.state) and any tested: WidgetState {
       tested.state == state.state
         and state.depth < tested.depth
-        and is_relevant(cascade, path, property, winner, tested)
+        and is_contender_state(cascade, seen, property, winner, tested)
     })
 }

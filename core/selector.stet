@@ -6,14 +6,14 @@ import ./precedence { is_specificity_of }
 import ./widget { Widget, WidgetState }
 
 // Where a part's widget has to be, in relation to that of the part before it.
-pub type Link = descendant | child
+pub type Combinator = descendant | child
 
 // `:hover` needs its state to be on, and `:!hover` needs it to be off.
 pub data StateTest { state: Text, is_on: Bool }
 
-// The tests on one widget. The link of a selector's first part isn't used.
+// The tests on one widget. The combinator of a selector's first part isn't used.
 pub data Part {
-  link: Link = :descendant,
+  combinator: Combinator = :descendant,
   type_name: Text? = none,
   id: Text? = none,
   classes: List<Text> = [],
@@ -39,7 +39,7 @@ pub fn Selector.specificity(self) -> Specificity {
 }
 
 // A selector *fits* a widget if it matches once its tests of states are left out.
-type Mode = matching | fitting
+type Strictness = matching | fitting
 
 // Returns false if the selector can't match a widget, whatever its states and ancestors are.
 pub fn Selector.could_match(self, widget: Widget) -> Bool {
@@ -70,7 +70,7 @@ pub fn Selector.matches(self, path: [Widget], depth: Size) -> Bool {
 // Returns the states that decide whether the selector matches the widget at `depth`. Those are the
 // ones that each part tests, on each widget where it's placed in some way of fitting the whole
 // selector. Which states are on makes no difference to this.
-pub fn Selector.relevant_states(self, path: [Widget], depth: Size) -> List<WidgetState> {
+pub fn Selector.tested_states(self, path: [Widget], depth: Size) -> List<WidgetState> {
   from self
   require depth < path.size
   claim every state: WidgetState {
@@ -108,7 +108,7 @@ pub fn Selector.relevant_states(self, path: [Widget], depth: Size) -> List<Widge
 
     states.append(@parts[index].states_at(places))
     if index > 0 {
-      places = places_before(places, @parts[index].link, rows[index - 1])
+      places = places_before(places, @parts[index].combinator, rows[index - 1])
     }
   }
 
@@ -183,54 +183,56 @@ fn Part.states_at(self, places: [Bool]) -> List<WidgetState> {
 
 // A row says, for each depth, whether the parts so far can be placed with the last of them there.
 // This returns the row for one more part.
-fn next_row(previous: [Bool], part: Part, path: [Widget], mode: Mode) -> List<Bool> {
+fn next_row(previous: [Bool], part: Part, path: [Widget], strictness: Strictness) -> List<Bool> {
   require previous.size <= path.size
   claim result.size == previous.size
   claim every at in 0..previous.size {
-    result[at] == (part.accepts(path[at], mode) and follows(previous, part.link, at))
+    result[at] == (part.accepts(path[at], strictness) and follows(previous, part.combinator, at))
   }
 
-  var row = List.filled(previous.size, false), is_linked = false
+  var row = List.filled(previous.size, false), is_joined = false
   for depth, is_placed in previous {
-    invariant is_linked == follows(previous, part.link, depth)
+    invariant is_joined == follows(previous, part.combinator, depth)
 
-    row[depth] = is_linked and part.accepts(path[depth], mode)
-    is_linked = is_placed or (is_linked and part.link == :descendant)
+    row[depth] = is_joined and part.accepts(path[depth], strictness)
+    is_joined = is_placed or (is_joined and part.combinator == :descendant)
   }
 
   row
 }
 
-spec fn follows(row: [Bool], link: Link, depth: Int) -> Bool {
-  any above in 0..row.size { row[above] and joins(link, above, depth) }
+spec fn follows(row: [Bool], combinator: Combinator, depth: Int) -> Bool {
+  any above in 0..row.size { row[above] and joins(combinator, above, depth) }
 }
 
-// Returns the places in a part's row that lead, by a link, to one of the next part's places.
-fn places_before(next_places: [Bool], link: Link, row: [Bool]) -> List<Bool> {
+// Returns the places in a part's row that a combinator joins to one of the next part's places.
+fn places_before(next_places: [Bool], combinator: Combinator, row: [Bool]) -> List<Bool> {
   require next_places.size == row.size
   claim result.size == row.size
-  claim every at in 0..row.size { result[at] == (row[at] and precedes(next_places, link, at)) }
+  claim every at in 0..row.size {
+    result[at] == (row[at] and precedes(next_places, combinator, at))
+  }
 
-  var places = List.filled(row.size, false), is_linked = false
+  var places = List.filled(row.size, false), is_joined = false
   for depth in reverse 0..row.size {
-    invariant is_linked == precedes(next_places, link, depth - 1)
+    invariant is_joined == precedes(next_places, combinator, depth - 1)
 
-    places[depth] = is_linked and row[depth]
-    is_linked = next_places[depth] or (is_linked and link == :descendant)
+    places[depth] = is_joined and row[depth]
+    is_joined = next_places[depth] or (is_joined and combinator == :descendant)
   }
 
   places
 }
 
-spec fn precedes(row: [Bool], link: Link, depth: Int) -> Bool {
-  any below in 0..row.size { row[below] and joins(link, depth, below) }
+spec fn precedes(row: [Bool], combinator: Combinator, depth: Int) -> Bool {
+  any below in 0..row.size { row[below] and joins(combinator, depth, below) }
 }
 
-fn Part.accepts(self, widget: Widget, mode: Mode) -> Bool {
-  claim result == (has_names(self, widget) and (mode == :fitting or has_states(self, widget)))
+fn Part.accepts(self, widget: Widget, strictness: Strictness) -> Bool {
+  claim result == (has_names(self, widget) and (strictness == :fitting or has_states(self, widget)))
 
   (@type_name is none or @type_name == widget.type_name)
     and (@id is none or @id == widget.id)
     and @classes.all(class => widget.classes.has(class))
-    and (mode == :fitting or @states.all(test => widget.states.has(test.state) == test.is_on))
+    and (strictness == :fitting or @states.all(test => widget.states.has(test.state) == test.is_on))
 }

@@ -3,7 +3,7 @@
 import ./cascade { Candidate, Cascade }
 import ./matching { can_place, has_states, is_match, is_tested, is_used, joins }
 import ./passing { is_passed_down }
-import ./precedence { applies, is_relevant, is_reported, is_winner, loses_to, offers }
+import ./precedence { applies, is_contender_state, is_reported, is_winner, loses_to, offers }
 import ./selector { Part, Selector }
 import ./widget { Widget, WidgetState }
 
@@ -53,9 +53,11 @@ pub proof fn same_winner_as_seen(
 
   claim winner == other_winner
 
-  // Each state that can switch a relevant one on is reported, so the paths agree about it.
+  // Each state that can switch on one that a contender tests is reported, so the paths agree.
   prove every state: WidgetState {
-    if is_relevant(cascade, a_seen, property, winner, state) { agree_on(a_seen, b_seen, state) }
+    if is_contender_state(cascade, a_seen, property, winner, state) {
+      agree_on(a_seen, b_seen, state)
+    }
   } by {
     if state.depth < a.size and cascade.passed_states.has(state.state) {
       prove every depth in 0..state.depth {
@@ -80,7 +82,7 @@ pub proof fn same_winner(
   require have_same_names(a, b)
   require is_winner(cascade, a, property, winner) and is_winner(cascade, b, property, other_winner)
   require every state: WidgetState {
-    if is_relevant(cascade, a, property, winner, state) { agree_on(a, b, state) }
+    if is_contender_state(cascade, a, property, winner, state) { agree_on(a, b, state) }
   }
 
   claim winner == other_winner
@@ -139,7 +141,7 @@ proof fn same_placing(
 
   if index > 0 {
     prove every above in 0..at {
-      if joins(parts[index].link, above, at) {
+      if joins(parts[index].combinator, above, at) {
         can_place(parts, index - 1, a, above, true) == can_place(parts, index - 1, b, above, true)
       }
     } by {
@@ -185,14 +187,14 @@ pub proof fn same_report(
     == is_reported(cascade, b, property, winner, state)
 
   prove every each: WidgetState {
-    is_relevant(cascade, a, property, winner, each)
-      == is_relevant(cascade, b, property, winner, each)
+    is_contender_state(cascade, a, property, winner, each)
+      == is_contender_state(cascade, b, property, winner, each)
   } by {
-    same_relevance(cascade, a, b, property, winner, each)
+    same_contender_states(cascade, a, b, property, winner, each)
   }
 }
 
-pub proof fn same_relevance(
+pub proof fn same_contender_states(
   cascade: Cascade,
   a: [Widget],
   b: [Widget],
@@ -201,8 +203,8 @@ pub proof fn same_relevance(
   state: WidgetState,
 ) {
   require have_same_names(a, b)
-  claim is_relevant(cascade, a, property, winner, state)
-    == is_relevant(cascade, b, property, winner, state)
+  claim is_contender_state(cascade, a, property, winner, state)
+    == is_contender_state(cascade, b, property, winner, state)
 
   prove every depth in 0..a.size {
     every rule in cascade.rules.all {

@@ -1,5 +1,8 @@
 // What the toolkit says about a widget. A *path* is a list of widgets that starts at the root and
 // ends with the one to be styled, and a widget's *depth* is its index in the path.
+//
+// A path is called `seen` wherever its states must already have been passed down. A selector works
+// on either sort, since it just tests the states that it's given.
 
 // A mode and the axis that it's on, as in `density=compact`.
 pub data ModeName { axis: Text, name: Text }

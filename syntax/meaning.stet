@@ -56,10 +56,10 @@ pub spec fn written_rules(blocks: [RuleBlock]) -> [WrittenRule] {
 
 // Says that a rule matches the widget at `depth`, and from there gives the path's last widget a
 // property.
-pub spec fn WrittenRule.applies(self, path: [Widget], depth: Int, property: PropertyLine) -> Bool {
+pub spec fn WrittenRule.applies(self, seen: [Widget], depth: Int, property: PropertyLine) -> Bool {
   setting_named(@settings, property.initial.name) is not none
-    and is_match(@selector, path, depth)
-    and (depth == path.size - 1 or property.is_inherited)
+    and is_match(@selector, seen, depth)
+    and (depth == seen.size - 1 or property.is_inherited)
 }
 
 // Says that following a token's references gets to a value through at most `limit` tokens, whether

@@ -1,7 +1,7 @@
 // Reads and prints selectors.
 
 import scan { Scanner }
-import /core/selector { Link, Part, Selector, StateTest }
+import /core/selector { Combinator, Part, Selector, StateTest }
 import ./words { name_bytes, read_name, skip_block_comments, skip_gap }
 
 // Reads a selector, and stops before the `,` or `{` that follows it.
@@ -26,12 +26,12 @@ pub fn read_selector(edit scanner: Scanner) -> Selector {
 
 // Reads the pieces for one widget, with any `/* */` comments between and after them. So whatever
 // is skipped next has white space in it, if only the end of a `//` comment's line.
-fn read_part(edit scanner: Scanner, link: Link) -> Part {
+fn read_part(edit scanner: Scanner, combinator: Combinator) -> Part {
   claim scanner.remaining() <= old scanner.remaining()
 
   _ = skip_gap(edit scanner)
   start = scanner.offset()
-  var part = Part { link }
+  var part = Part { combinator }
   if not scanner.eat("*") {
     type_name = scanner.eat_while(name_bytes)
     if not type_name.is_empty() { part.type_name = type_name }
@@ -68,7 +68,7 @@ pub fn selector_text(selector: Selector) -> Text {
   var text = ""
   for index, part in selector.parts {
     if index > 0 {
-      text.add(if part.link == :child { " > " } else { " " })
+      text.add(if part.combinator == :child { " > " } else { " " })
     }
 
     start = text.size

@@ -84,8 +84,8 @@ fn Writer.write_block(edit self, values: [Value]) -> List<Setting> {
 }
 
 fn Writer.write_part(edit self, is_first: Bool) -> Part {
-  var part = Part { link: if is_first or @is_lucky() { :descendant } else { :child } }
-  if part.link == :child { @add_mark(">") } else if not is_first { @add_space() }
+  var part = Part { combinator: if is_first or @is_lucky() { :descendant } else { :child } }
+  if part.combinator == :child { @add_mark(">") } else if not is_first { @add_space() }
 
   test_count = @count()
   if @is_lucky() {
