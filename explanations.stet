@@ -24,7 +24,7 @@ export fn Sheet.explain(self, path: [Widget], property_name: Str) -> Text fails 
   passed = @cascade.passed_states
   for line in passing_lines(path, passed) { text.add("  {line}\n") }
   seen: [Widget] = if passed.is_empty() { path } else { pass_down(path, passed) }
-  for line in @rival_lines(seen, number) { text.add("  {line}\n") }
+  for line in @rival_lines(@rivals(seen, number), path) { text.add("  {line}\n") }
   states = property.depends_on.map(each => "{each.state} of {widget_text(path, each.depth)}")
   text + "  depends on {if states.is_empty() { "no state" } else { states.join(", ") }}\n"
 }
@@ -57,39 +57,73 @@ fn passing_lines(path: [Widget], passed: Set<Text>) -> List<Text> {
   })
 }
 
-// Describes, from the strongest down, the rules that outrank the winner but lack the right states
-// or need impossible ones, and those that match but lose.
-fn Sheet.rival_lines(self, seen: [Widget], property: Size) -> List<Text> {
+// A rule that's worth mentioning beside the winner. `line` is where it sets the property.
+data Rival { candidate: Candidate, line: Int, standing: Standing }
+
+type Standing =
+  // It matches, but loses to this winner.
+  | beaten_by(Candidate)
+  // It outranks the winner, and would match in other states.
+  | lacks_states
+  // It outranks the winner, but needs this state both on and off.
+  | clashes(Str)
+
+// Lists a property's rivals from the strongest down.
+fn Sheet.rivals(self, seen: [Widget], property: Size) -> List<Rival> {
+  from self
+  proved require property < @cascade.properties.size
+  claim every rival in result { is_genuine(@cascade, seen, rival.candidate) }
+  claim never panics
+
   var candidates = @cascade.candidates(seen)
   winner = @cascade.winners(seen, candidates)[property]
   candidates.sort()
   candidates.dedup()
 
-  var lines = List<Text>(), could_stronger_match = false
+  var rivals = List<Rival>()
   for candidate in reverse candidates {
-    rule = @cascade.rules.all[candidate.rule]
-    declaration = rule.declarations.get(property) else continue
+    declaration = @cascade.rules.all[candidate.rule].declarations.get(property) else continue
     if candidate == winner or not @cascade.reaches(candidate, property, seen) { continue }
-
-    rival = "`{rule.selector_text}` on line {declaration.line}"
-    widget = widget_text(seen, candidate.depth)
-    if winner is some(best) and candidate < best {
-      if rule.selector.matches(seen, candidate.depth) {
-        lines.push("{rival} matches {widget}, but {why_beaten(candidate, best)}")
-      }
-    } else if not rule.selector.tested_states(seen, candidate.depth).is_empty() {
-      if rule.selector.clashing_state(@cascade.passed_states) is some(state) {
-        lines.push("{rival} can never match {widget}, since it needs {state} both on and off")
-      } else {
-        // The states that make this one match may do the same for a stronger one.
-        caveat = if could_stronger_match { ", unless a stronger rule matched too" } else { "" }
-        lines.push("{rival} would win if states made it match {widget}{caveat}")
-        could_stronger_match = true
-      }
-    }
+    standing = @standing(candidate, winner, seen) else continue
+    rivals.push(Rival { candidate, line: declaration.line, standing })
   }
 
-  lines
+  rivals
+}
+
+// Says why a candidate isn't the winner, or returns none if it isn't worth mentioning.
+fn Sheet.standing(self, candidate: Candidate, winner: Candidate?, seen: [Widget]) -> Standing? {
+  from self
+
+  selector = @cascade.rules.all[candidate.rule].selector
+  if winner is some(best) and candidate < best {
+    return if selector.matches(seen, candidate.depth) { :beaten_by(best) } else { none }
+  }
+
+  // This one would have won if it matched. So it can only fit if it tests a state, which is much
+  // quicker to find out.
+  if not (selector.tests_any_state() and selector.fits(seen, candidate.depth)) { return none }
+  state = selector.clashing_state(@cascade.passed_states) else return :lacks_states
+  :clashes(state)
+}
+
+// Words a line for each rival. They have to come from the strongest down.
+fn Sheet.rival_lines(self, rivals: [Rival], path: [Widget]) -> List<Text> {
+  first_possible = rivals.find_where(rival => rival.standing is :lacks_states)
+  List.filled_by(rivals.size, rank => {
+    Rival { candidate, line, standing } = rivals[rank]
+    rule = "`{@cascade.rules.all[candidate.rule].selector_text}` on line {line}"
+    widget = widget_text(path, candidate.depth)
+    match standing {
+      :beaten_by(winner) => "{rule} matches {widget}, but {why_beaten(candidate, winner)}"
+      :clashes(state) => "{rule} can never match {widget}, since it needs {state} both on and off"
+      :lacks_states => {
+        // The states that make this one match may do the same for a stronger one.
+        caveat = if rank == first_possible { "" } else { ", unless a stronger rule matched too" }
+        "{rule} would win if states made it match {widget}{caveat}"
+      }
+    }
+  })
 }
 
 fn why_beaten(loser: Candidate, winner: Candidate) -> Str {

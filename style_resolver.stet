@@ -13,7 +13,7 @@ import ./core/cascade { Candidate, Cascade }
 import ./core/loops { always_ends, has_no_loop, may_refer }
 import ./core/mode { Modes, keeps_kinds }
 import ./core/passing { is_passed_down, pass_down }
-import ./core/precedence { applies, is_more_specific, is_reported, is_winner }
+import ./core/precedence { applies, is_genuine, is_more_specific, is_reported, is_winner }
 import ./core/rules { Declaration }
 import ./core/stability {
   agree_on, differ_only_in_modes, differ_only_in_states, same_report, same_winner,

@@ -48,24 +48,45 @@ pub fn Selector.could_match(self, widget: Widget) -> Bool {
   @parts[@parts.size - 1].accepts(widget, :fitting)
 }
 
-// Returns whether the selector matches the widget at `depth`. It takes a step for each part and
-// ancestor, where backtracking could take exponential time.
+// Returns whether the selector matches the widget at `depth`.
 pub fn Selector.matches(self, path: [Widget], depth: Size) -> Bool {
   require depth < path.size
   claim result == is_match(self, path, depth)
 
-  if not @parts[@parts.size - 1].accepts(path[depth], :matching) { return false }
+  @accepts(path, depth, :matching)
+}
+
+// Returns whether the selector's types, ids and classes fit the widget at `depth`.
+pub fn Selector.fits(self, path: [Widget], depth: Size) -> Bool {
+  require depth < path.size
+  claim result == can_place(@parts, @parts.size - 1, path, depth, false)
+
+  @accepts(path, depth, :fitting)
+}
+
+// This takes a step for each part and ancestor, where backtracking could take exponential time.
+fn Selector.accepts(self, path: [Widget], depth: Size, strictness: Strictness) -> Bool {
+  spec tests_states = strictness == :matching
+
+  require depth < path.size
+  claim result == can_place(@parts, @parts.size - 1, path, depth, tests_states)
+
+  if not @parts[@parts.size - 1].accepts(path[depth], strictness) { return false }
   if @parts.size == 1 { return true }
 
-  var row = List.filled_by(depth + 1, at => @parts[0].accepts(path[at], :matching))
+  var row = List.filled_by(depth + 1, at => @parts[0].accepts(path[at], strictness))
   for index in 1..@parts.size {
-    invariant every at in 0..=depth { row[at] == can_place(@parts, index - 1, path, at, true) }
+    invariant every at in 0..=depth {
+      row[at] == can_place(@parts, index - 1, path, at, tests_states)
+    }
 
-    row = next_row(row, @parts[index], path, :matching)
+    row = next_row(row, @parts[index], path, strictness)
   }
 
   row[depth]
 }
+
+pub fn Selector.tests_any_state(self) -> Bool { @parts.any(part => not part.states.is_empty()) }
 
 // Returns the states that decide whether the selector matches the widget at `depth`. Those are the
 // ones that each part tests, on each widget where it's placed in some way of fitting the whole
@@ -80,7 +101,7 @@ pub fn Selector.tested_states(self, path: [Widget], depth: Size) -> List<WidgetS
   claim every state in result { state.depth <= depth and is_tested(self, path, depth, state) }
 
   var states = List<WidgetState>()
-  if @parts.all(part => part.states.is_empty()) { return states }
+  if not @tests_any_state() { return states }
 
   var rows = List<List<Bool>>()
   rows.push(List.filled_by(depth + 1, at => @parts[0].accepts(path[at], :fitting)))
