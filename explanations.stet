@@ -23,7 +23,7 @@ export fn Sheet.explain(self, path: [Widget], property_name: Str) -> Text fails 
 
   passed = @cascade.passed_states
   for line in passing_lines(path, passed) { text.add("  {line}\n") }
-  seen: [Widget] = if passed.is_empty() { path } else { pass_down(path, passed) }
+  seen = SeenPath(path, passed).widgets()
   for line in @rival_lines(@rivals(seen, number), path) { text.add("  {line}\n") }
   states = property.depends_on.map(each => "{each.state} of {widget_text(path, each.depth)}")
   text + "  depends on {if states.is_empty() { "no state" } else { states.join(", ") }}\n"

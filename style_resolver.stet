@@ -12,7 +12,7 @@ import ./compiler/translation { are_modes, has_styles, has_themes, stands_for }
 import ./core/cascade { Candidate, Cascade }
 import ./core/loops { always_ends, has_no_loop, may_refer }
 import ./core/mode { Modes, keeps_kinds }
-import ./core/passing { is_passed_down, pass_down }
+import ./core/passing { SeenPath, is_passed_down, pass_down }
 import ./core/precedence { applies, is_genuine, is_more_specific, is_reported, is_winner }
 import ./core/rules { Declaration }
 import ./core/stability {
@@ -208,8 +208,7 @@ export fn Sheet.resolve(self, path: [Widget]) -> Style fails ResolveError {
   if path.is_empty() { fail :empty_path }
   mix = @mix_for(path)
   proof choices_are_listed(self, path, mix)
-  passed = @cascade.passed_states
-  seen: [Widget] = if passed.is_empty() { path } else { pass_down(path, passed) }
+  seen = SeenPath(path, @cascade.passed_states).widgets()
   prove identical(seen, @as_seen(path))
   candidates = @cascade.candidates(seen)
   winners = @cascade.winners(seen, candidates)

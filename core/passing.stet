@@ -14,8 +14,24 @@ pub spec fn is_passed_down(path: [Widget], passed: Set<Text>, seen: [Widget]) ->
   }
 }
 
-// Returns the path as selectors see it, with each of the passed states copied to every widget
-// inside one that has it.
+// A path as selectors see it, which is either the caller's own or a copy with more states.
+pub type SeenPath = borrowed([Widget]) | copied(List<Widget>)
+
+pub fn SeenPath.new(path: [Widget], passed: Set<Text>) -> SeenPath {
+  from path
+
+  // With nothing to pass down, `pass_down` would copy all of each widget's text and change nothing.
+  if passed.is_empty() { :borrowed(path) } else { :copied(pass_down(path, passed)) }
+}
+
+pub fn SeenPath.widgets(self) -> [Widget] {
+  match self {
+    :borrowed(widgets) => widgets
+    :copied(widgets) => widgets
+  }
+}
+
+// Returns the path with each of the passed states copied to every widget inside one that has it.
 pub fn pass_down(path: [Widget], passed: Set<Text>) -> List<Widget> {
   claim is_passed_down(path, passed, result)
   claim never panics
