@@ -22,8 +22,9 @@ pub proof fn unreported_states_change_nothing(sheet: Sheet, path: [Widget], chan
   }
 
   if sheet.resolve(path) returns before and sheet.resolve(changed) returns after {
-    same_choices(sheet, path, changed, sheet.mix_for(path).choices, sheet.mix_for(changed).choices)
-    prove sheet.mix_for(path) == sheet.mix_for(changed)
+    mix = sheet.mix_for(path)
+    same_choices(sheet, path, changed, mix.choices, sheet.mix_for(changed).choices)
+    prove mix == sheet.mix_for(changed)
     prove every property in 0..before.properties.size {
       if agree_on_all(path, changed, before.properties[property].depends_on) {
         sheet.winner_of(before.properties[property].origin)
@@ -40,6 +41,14 @@ pub proof fn unreported_states_change_nothing(sheet: Sheet, path: [Widget], chan
         sheet.winner_of(before.properties[property].origin),
         sheet.winner_of(after.properties[property].origin),
       )
+    }
+
+    prove every property, resolved in before.properties {
+      if agree_on_all(path, changed, resolved.depends_on) {
+        looks_the_same(resolved, after.properties[property])
+      }
+    } by {
+      same_look(sheet, mix, property, resolved, after.properties[property])
     }
   }
 }
@@ -318,6 +327,24 @@ proof fn same_trail(
 
   if start is :token(token) and sheet.meaning(a, token) is some(next) {
     same_trail(sheet, a, b, next, a_steps[1..], a_value, b_steps[1..], b_value)
+  }
+}
+
+// A mix and a winner leave a property only one value and origin.
+proof fn same_look(
+  sheet: Sheet,
+  mix: Mix,
+  property: Int,
+  a: ResolvedProperty,
+  b: ResolvedProperty,
+) {
+  require sheet.is_traced(mix, property, a) and sheet.is_traced(mix, property, b)
+  require sheet.winner_of(a.origin) == sheet.winner_of(b.origin)
+  claim looks_the_same(a, b)
+
+  if sheet.declaration_of(property, a.origin) is some(declaration) {
+    start = declaration.expression
+    same_trail(sheet, mix, mix, start, a.origin.tokens, a.value, b.origin.tokens, b.value)
   }
 }
 

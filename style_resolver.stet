@@ -137,37 +137,26 @@ export fn Sheet.resolve(self, path: [Widget]) -> Style fails ResolveError {
   claim never panics
   claim terminates
 
+  // **A path is refused just if it's empty, or the sheet lacks its theme or one of its modes.**
   claim succeeds == @can_resolve(path)
-  claim if succeeds { result.properties.size == @cascade.properties.size }
-  claim if succeeds { result.theme == @tokens.theme_names[@theme_for(path)] }
 
   // **The nearest theme on the path applies.**
   claim if succeeds { is_theme_of(path, result.theme) }
 
   // **So does the nearest mode on each axis.**
   claim if succeeds { @are_modes_of(path, result.modes) }
-  claim if succeeds { result.modes == @modes_in_effect(@mix_for(path).choices) }
+
+  // **Every property gets a value.**
+  claim if succeeds { result.properties.size == @cascade.properties.size }
 
   // **The most specific matching rule wins.**
   claim if succeeds {
-    every property in 0..result.properties.size {
-      @is_decided(@as_seen(path), property, result.properties[property])
+    every property, resolved in result.properties {
+      @is_decided(@as_seen(path), property, resolved)
     }
   }
 
-  // It's the winner that gives the property its value and its origin.
-  claim if succeeds {
-    every property in 0..result.properties.size {
-      resolved = result.properties[property]
-      winner = @winner_of(resolved.origin)
-      declaration = @cascade.declaration(property, winner)
-      trail = @follow(declaration.expression, @mix_for(path))
-      resolved.name == @cascade.properties[property].name
-        and resolved.value == trail.value
-        and resolved.origin == @origin(declaration, winner, trail.steps)
-    }
-  }
-
+  // **An origin is true.** It leads from the winner's setting, token by token, to the value.
   claim if succeeds {
     every property, resolved in result.properties { @is_traced(@mix_for(path), property, resolved) }
   }
@@ -182,20 +171,31 @@ export fn Sheet.resolve(self, path: [Widget]) -> Style fails ResolveError {
     }
   }
 
+  // **A property depends on just the states that its winner tests, or a rule that would beat it,**
+  // on the state's own widget or on one that it passes down to.
   claim if succeeds {
-    every property in result.properties {
-      every state in property.depends_on { result.relevant_states.has(state) }
+    every property, resolved in result.properties {
+      every state: WidgetState {
+        if is_reported(@cascade, @as_seen(path), property, @winner_of(resolved.origin), state) {
+          resolved.depends_on.has(state)
+        }
+      }
     }
   }
 
-  // A state is only reported if the winner tests it, or a rule that would beat the winner does,
-  // on its own widget or on one that it passes down to.
   claim if succeeds {
     every property, resolved in result.properties {
       every state in resolved.depends_on {
         state.depth < path.size
           and is_reported(@cascade, @as_seen(path), property, @winner_of(resolved.origin), state)
       }
+    }
+  }
+
+  // **The relevant states are just those that some property depends on.**
+  claim if succeeds {
+    every property in result.properties {
+      every state in property.depends_on { result.relevant_states.has(state) }
     }
   }
 
@@ -271,13 +271,9 @@ spec fn Sheet.can_resolve(self, path: [Widget]) -> Bool {
     and any name in @tokens.theme_names { is_theme_of(path, name) }
 }
 
-// Says that the origin names the rule that has to win, and that each state that could unseat that
-// rule is reported.
+// Says that the origin names the rule that has to win.
 spec fn Sheet.is_decided(self, seen: [Widget], property: Int, resolved: ResolvedProperty) -> Bool {
-  winner = @winner_of(resolved.origin)
-  is_winner(@cascade, seen, property, winner) and every state: WidgetState {
-    if is_reported(@cascade, seen, property, winner, state) { resolved.depends_on.has(state) }
-  }
+  is_winner(@cascade, seen, property, @winner_of(resolved.origin))
 }
 
 // Says that the origin describes a declaration, and the way from there to the value.
