@@ -1,4 +1,4 @@
-import ./tests/helpers { path_of }
+import ./tests/helpers { path_of, states_text }
 
 const declarations = """
   @token ink: #000; @token text: $ink;
@@ -96,10 +96,6 @@ test "an origin names the rule, the widget that it matched and each token on the
     Origin { rule: none, line: 3, tokens: [] },
     Origin { rule: MatchedRule { selector: "Button", depth: 2, number: 1 }, line: 7, tokens: [] },
   ]
-}
-
-fn states_text(states: [WidgetState]) -> Text {
-  states.map(each => "{each.depth}:{each.state}").join(" ")
 }
 
 fn relevant(rules: Str, widgets: Str) -> Text {

@@ -3,10 +3,12 @@
 import /compiler/errors { CompileError }
 import /style_resolver { Sheet }
 import /syntax/selectors { selector_text }
-import ./helpers { path_of, selector_of }
+import ./helpers { mistake_in, path_of, selector_of, states_text }
 
 // The rules start on line 2.
-fn sheet_with(rules: Str) -> Sheet { Sheet.compile("@property padding: 0;\n{rules}") }
+fn source_with(rules: Str) -> Text { "@property padding: 0;\n{rules}" }
+
+fn sheet_with(rules: Str) -> Sheet { Sheet.compile(source_with(rules)) }
 
 test "commenting out a class leaves a rule for the same widget" {
   sheet = sheet_with("Button/*.primary*/:hover \{ padding: 6px; }")
@@ -14,7 +16,7 @@ test "commenting out a class leaves a rule for the same widget" {
   padding = button.properties[0]
   expect padding.value == :size(6)
   expect padding.origin.rule?.selector == "Button:hover" and padding.origin.line == 2
-  expect button.relevant_states.map(each => "{each.depth}:{each.state}") == ["0:hover"]
+  expect states_text(button.relevant_states) == "0:hover"
 
   label = sheet.resolve(path_of("Button Label:hover"))
   expect label.properties[0].value == :size(0) and label.relevant_states.is_empty()
@@ -57,24 +59,17 @@ test "a comment that's never closed is refused where it starts" {
     ("Button \{ /* old", 10),
     ("Button \{ padding: /*/ 6px; }", 19),
   )
-  expect mistake_in(rules) == "syntax at 2:{column}: this comment is never closed"
+  expect mistake_in(source_with(rules)) == "syntax at 2:{column}: this comment is never closed"
 }
 
 expect sheet_with("// see /* here") succeeds
 
 test "an earlier mistake comes before a comment that's never closed" {
-  expect mistake_in("Button \{ padding 0 /* old") == "syntax at 2:18: expected `:`"
-  expect mistake_in("Button \{ padding: 6/* old").starts_with("syntax at 2:19: expected a $token")
+  expect mistake_in(source_with("Button \{ padding 0 /* old")) == "syntax at 2:18: expected `:`"
+  expect mistake_in(source_with("Button \{ padding: 6/* old"))
+    .starts_with("syntax at 2:19: expected a $token")
 
   // No comment may stand here, closed or not.
-  expect mistake_in("Button./* old") == "syntax at 2:8: expected a class"
-  expect mistake_in("@token a: $/* old") == "syntax at 2:12: expected a token's name"
-}
-
-fn mistake_in(rules: Str) -> Text {
-  _ = sheet_with(rules) catch e {
-    return "{e.problem.name} at {e.line}:{e.column}: {e.message}"
-  }
-
-  "none"
+  expect mistake_in(source_with("Button./* old")) == "syntax at 2:8: expected a class"
+  expect mistake_in(source_with("@token a: $/* old")) == "syntax at 2:12: expected a token's name"
 }

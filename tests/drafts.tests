@@ -212,3 +212,19 @@ pub fn Draft.copy_states(self, take path: List<Widget>) -> List<Widget> {
 
   path
 }
+
+// Returns the path with each combination of its widgets' states.
+pub fn with_any_states(path: [Widget]) -> List<List<Widget>> {
+  var paths: List<List<Widget>> = [copy path]
+  for depth in 0..path.size {
+    for state in state_names { paths += paths.map(each => with_toggled(each, depth, state)) }
+  }
+
+  paths
+}
+
+fn with_toggled(take path: List<Widget>, depth: Size, state: Str) -> List<Widget> {
+  edit states = path[depth].states
+  if states.has(state) { states.retain(each => each != state) } else { states.push(state) }
+  path
+}

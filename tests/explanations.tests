@@ -4,7 +4,7 @@
 import random
 import /core/widget { Widget }
 import /style_resolver { Origin, Sheet }
-import ./drafts { Draft, one_of, random_draft, state_names }
+import ./drafts { Draft, one_of, random_draft, state_names, with_any_states }
 import ./helpers { selector_of }
 import ./model
 
@@ -30,22 +30,6 @@ fn Rival.is_origin(self, origin: Origin) -> Bool {
     and origin.rule is some(rule)
     and rule.selector == @selector
     and rule.depth == @depth
-}
-
-// Returns the path with each combination of its widgets' states.
-fn with_any_states(path: [Widget]) -> List<List<Widget>> {
-  var paths: List<List<Widget>> = [copy path]
-  for depth in 0..path.size {
-    for state in state_names { paths += paths.map(each => with_toggled(each, depth, state)) }
-  }
-
-  paths
-}
-
-fn with_toggled(take path: List<Widget>, depth: Size, state: Str) -> List<Widget> {
-  edit states = path[depth].states
-  if states.has(state) { states.retain(each => each != state) } else { states.push(state) }
-  path
 }
 
 test "a rule that's said to win if it matched does so, in whatever states it matches" (seed: u64) {

@@ -1,5 +1,6 @@
 import /core/selector { Selector }
-import /core/widget { ModeName, Widget }
+import /core/widget { ModeName, Widget, WidgetState }
+import /style_resolver { Sheet }
 import /syntax/selectors { read_selector }
 import /syntax/words { new_scanner }
 
@@ -32,4 +33,18 @@ pub fn path_of(text: Str) -> List<Widget> {
 fn mode_of(text: Str) -> ModeName {
   (axis, name) = text.cut('=')
   ModeName { axis, name: name else panic("a mode needs an =") }
+}
+
+// Prints each state with its widget's depth, as in "0:hover 2:focus".
+pub fn states_text(states: [WidgetState]) -> Text {
+  states.map(each => "{each.depth}:{each.state}").join(" ")
+}
+
+// Says why and where a sheet is refused, or returns "none" if it compiles.
+pub fn mistake_in(source: Str) -> Text {
+  _ = Sheet.compile(source) catch e {
+    return "{e.problem.name} at {e.line}:{e.column}: {e.message}"
+  }
+
+  "none"
 }

@@ -1,7 +1,7 @@
 import /compiler/errors { CompileError }
 import /core/widget { ModeName }
 import /style_resolver { Sheet }
-import ./helpers { path_of }
+import ./helpers { mistake_in, path_of, states_text }
 
 const sample = """
   @token blue: #1a73e8;
@@ -21,26 +21,20 @@ const sample = """
   """
 
 // What's added starts on line 15.
-fn sheet_with(added: Str) -> Sheet { Sheet.compile("{sample}\n{added}") }
+fn source_with(added: Str) -> Text { "{sample}\n{added}" }
 
-fn mistake_in(added: Str) -> Text {
-  _ = sheet_with(added) catch e {
-    return "{e.problem.name} at {e.line}:{e.column}: {e.message}"
-  }
-
-  "none"
-}
+fn sheet_with(added: Str) -> Sheet { Sheet.compile(source_with(added)) }
 
 test "a mode is declared once, and only changes tokens, each once and to the same kind" {
-  expect mistake_in("@mode density=compact \{}")
+  expect mistake_in(source_with("@mode density=compact \{}"))
     == "duplicate_name at 15:7: there's already a mode density=compact"
-  expect mistake_in("@mode density=wide \{ gap: #fff; }")
+  expect mistake_in(source_with("@mode density=wide \{ gap: #fff; }"))
     == "wrong_kind at 15:22: gap has to be a size, not a color"
-  expect mistake_in("@mode density=wide \{ gutter: 1px; }")
+  expect mistake_in(source_with("@mode density=wide \{ gutter: 1px; }"))
     == "unknown_name at 15:22: there's no token $gutter"
-  expect mistake_in("@mode density=wide \{ gap: 0; gap: 0; }")
+  expect mistake_in(source_with("@mode density=wide \{ gap: 0; gap: 0; }"))
     == "duplicate_name at 15:30: gap is given twice"
-  expect mistake_in("@mode wide \{}") == "syntax at 15:12: expected `=`"
+  expect mistake_in(source_with("@mode wide \{}")) == "syntax at 15:12: expected `=`"
 }
 
 test "other axes, and themes, may use a mode's name" {
@@ -55,16 +49,16 @@ test "a mode's mistake comes after a theme's, and before a property's" {
 }
 
 test "a loop through modes is refused, at the last of their settings on it" {
-  expect mistake_in("@mode brand=plain \{ navy: $accent; }")
+  expect mistake_in(source_with("@mode brand=plain \{ navy: $accent; }"))
     == "token_cycle at 15:21: theme base has a token cycle with contrast=high, brand=plain: $navy -> $accent -> $navy"
-  expect mistake_in("@theme dusk \{ navy: $accent; }")
+  expect mistake_in(source_with("@theme dusk \{ navy: $accent; }"))
     == "token_cycle at 9:23: theme dusk has a token cycle with contrast=high: $navy -> $accent -> $navy"
-  expect mistake_in("@mode a=b \{ gap: $gap; }")
+  expect mistake_in(source_with("@mode a=b \{ gap: $gap; }"))
     == "token_cycle at 15:13: theme base has a token cycle with a=b: $gap -> $gap"
 }
 
 test "a loop is refused even if no mix has it" {
-  expect mistake_in("@mode contrast=low \{ navy: $accent; }")
+  expect mistake_in(source_with("@mode contrast=low \{ navy: $accent; }"))
     == "token_cycle at 15:22: theme base has a token cycle with contrast=high, contrast=low: $navy -> $accent -> $navy"
 }
 
@@ -163,8 +157,7 @@ test "the mode that's later in the sheet wins, wherever on the path it's named" 
   expect look(widgets.replace("Button", "Button:hover")) == "#000080 3px 4px"
 
   sheet = sheet_with("")
-  expect sheet.resolve(path_of(widgets)).relevant_states.map(each => "{each.depth}:{each.state}")
-    == ["2:hover"]
+  expect states_text(sheet.resolve(path_of(widgets)).relevant_states) == "2:hover"
 }
 
 expect explained("Window+contrast=high Toolbar+density=compact Button", "border") == """

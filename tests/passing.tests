@@ -4,7 +4,7 @@ import random
 import /compiler/errors { CompileError }
 import /style_resolver { Sheet }
 import ./drafts { random_draft }
-import ./helpers { path_of }
+import ./helpers { path_of, states_text }
 
 const sample = """
   @token gray: #9aa0a6;
@@ -69,7 +69,7 @@ test "a misspelled state compiles, and the one that was meant doesn't pass down"
     Sheet.compile("@pass-down disabeld; @property border: 0; Button:disabled \{ border: 1px; }")
   style = sheet.resolve(path_of("Panel:disabled Button"))
   expect style.properties[0].value == :size(0)
-  expect style.relevant_states.map(each => "{each.depth}:{each.state}") == ["1:disabled"]
+  expect states_text(style.relevant_states) == "1:disabled"
 }
 
 test "a state passes to every part of a selector, and to an ancestor that gives a property" {
@@ -87,11 +87,7 @@ test "a state never passes up" {
 test "a state that passes down is relevant where it's tested and above, but not below" {
   sheet = sheet_with("@pass-down busy;")
   style = sheet.resolve(path_of("Dialog Panel{each("", ":disabled")} Row Button"))
-  reports = style.properties.map(property => {
-    property.depends_on.map(each => "{each.depth}:{each.state}").join(" ")
-  })
-
-  expect reports == [
+  expect style.properties.map(property => states_text(property.depends_on)) == [
     "0:disabled 1:disabled 2:disabled 3:disabled 3:hover",
     "0:disabled 1:disabled 2:disabled",
     "0:disabled 1:disabled 2:disabled",

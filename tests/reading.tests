@@ -198,11 +198,11 @@ test "wherever a comment may stand, one that's never closed is blamed" (
     before = writer.text[..place]
     comment =
       "/*" + one_of(edit writer.rng, ["", "/", "*", writer.text[place..].replace("*/", "* /")])
-    mistake = mistake_in(before + comment)
+    mistake = parse_error_in(before + comment)
     expect mistake?.offset == place and mistake?.message == "this comment is never closed"
 
     // A mistake that's just before it comes first.
-    expect mistake_in("{before}?{comment}") == mistake_in("{before}?")
+    expect parse_error_in("{before}?{comment}") == parse_error_in("{before}?")
   }
 }
 
@@ -211,11 +211,11 @@ test "a type or * after nothing but comments is refused, whatever piece came bef
   for at in 0..=writer.count() { _ = writer.write_part(at == 0) }
   writer.text.add(one_of(edit writer.rng, comments))
   writer.allow_comments()
-  expect mistake_in("{writer.text}{one_of(edit writer.rng, names + ["*"])} \{}")?.offset
+  expect parse_error_in("{writer.text}{one_of(edit writer.rng, names + ["*"])} \{}")?.offset
     == writer.text.size
 }
 
-fn mistake_in(text: Str) -> ParseError? {
+fn parse_error_in(text: Str) -> ParseError? {
   _ = read_sheet(text) catch e { return e }
   none
 }
