@@ -35,7 +35,7 @@ pub data Draft {
   blocks: List<Block>,
 }
 
-type ItemKind = token | theme | mode | property | pass_down | block
+pub type ItemKind = token | theme | mode | property | pass_down | block
 
 // Writes the items with their six kinds mixed together, and each setting on a line of its own.
 pub fn Draft.write(edit self, edit rng: Rng) -> Text {

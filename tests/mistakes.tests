@@ -4,7 +4,7 @@ import random { Rng }
 import /compiler/errors { CompileError, Problem }
 import /style_resolver { Sheet }
 import ./drafts {
-  Draft, PassDown, Setting, axis_names, mode_names, one_of, property_names, random_draft,
+  Draft, ItemKind, PassDown, Setting, axis_names, mode_names, one_of, property_names, random_draft,
   random_setting, state_names, token_names,
 }
 import ./comparison { expect_model_style }
@@ -144,33 +144,52 @@ fn disturb_one_of(edit rng: Rng, edit settings: List<Setting>, names: [Text]) {
   disturb_setting(edit rng, edit settings[at], names)
 }
 
+// Each kind of item is listed as many times as its share of the changes.
+const disturbed_kinds: List<ItemKind> = [
+  :block,
+  :block,
+  :block,
+  :theme,
+  :theme,
+  :theme,
+  :property,
+  :token,
+  :mode,
+  :mode,
+  :mode,
+  :pass_down,
+]
+
+// A theme stands in for a block if the draft has none, and a token for a theme or a mode.
 fn disturb(edit rng: Rng, edit draft: Draft) {
-  part = rng.below(12)
-  if part < 3 and not draft.blocks.is_empty() {
-    at = rng.below(draft.blocks.size)
-    disturb_one_of(edit rng, edit draft.blocks[at].settings, property_names)
-  } else if part < 6 and not draft.themes.is_empty() {
-    at = rng.below(draft.themes.size)
-    name = one_of(edit rng, ["base", "m0", "m1", "m2", "m3"])
-    match rng.below(6) {
-      0 => draft.themes[at].name = name
-      1 => draft.themes[at].parent = name
-      else => disturb_one_of(edit rng, edit draft.themes[at].settings, token_names)
+  match disturbed_kinds[rng.below(disturbed_kinds.size)] {
+    :block if not draft.blocks.is_empty() => {
+      at = rng.below(draft.blocks.size)
+      disturb_one_of(edit rng, edit draft.blocks[at].settings, property_names)
     }
-  } else if part == 6 {
-    at = rng.below(draft.properties.size)
-    disturb_setting(edit rng, edit draft.properties[at].initial, property_names)
-  } else if part == 11 {
-    draft.pass_downs.push(PassDown { state: one_of(edit rng, state_names) })
-  } else if part > 7 and not draft.modes.is_empty() {
-    at = rng.below(draft.modes.size)
-    match rng.below(6) {
-      0 => draft.modes[at].axis = one_of(edit rng, axis_names)
-      1 => draft.modes[at].name = one_of(edit rng, mode_names)
-      else => disturb_one_of(edit rng, edit draft.modes[at].settings, token_names)
+    :block | :theme if not draft.themes.is_empty() => {
+      at = rng.below(draft.themes.size)
+      name = one_of(edit rng, ["base", "m0", "m1", "m2", "m3"])
+      match rng.below(6) {
+        0 => draft.themes[at].name = name
+        1 => draft.themes[at].parent = name
+        else => disturb_one_of(edit rng, edit draft.themes[at].settings, token_names)
+      }
     }
-  } else {
-    disturb_one_of(edit rng, edit draft.tokens, token_names)
+    :mode if not draft.modes.is_empty() => {
+      at = rng.below(draft.modes.size)
+      match rng.below(6) {
+        0 => draft.modes[at].axis = one_of(edit rng, axis_names)
+        1 => draft.modes[at].name = one_of(edit rng, mode_names)
+        else => disturb_one_of(edit rng, edit draft.modes[at].settings, token_names)
+      }
+    }
+    :token | :block | :theme | :mode => disturb_one_of(edit rng, edit draft.tokens, token_names)
+    :property => {
+      at = rng.below(draft.properties.size)
+      disturb_setting(edit rng, edit draft.properties[at].initial, property_names)
+    }
+    :pass_down => draft.pass_downs.push(PassDown { state: one_of(edit rng, state_names) })
   }
 }
 
