@@ -4,12 +4,10 @@ import scan { LineIndex }
 import /core/loops { Loop, first_loop, has_no_loop }
 import /core/mode { Mode, Modes, keeps_kinds }
 import /core/rules { Declaration }
-import /syntax/meaning { setting_named }
 import /syntax/sheets { ModeBlock, Setting }
 import ./errors { CompileError, error_at }
-import ./styles { declaration_of }
-import ./tokens { Tokens, cycle_text, number_names }
-import ./translation { are_modes, are_token_declarations, declares }
+import ./tokens { Tokens, cycle_text, refuse_repeated_names }
+import ./translation { are_modes, are_token_declarations }
 
 pub fn compile_modes(blocks: [ModeBlock], tokens: Tokens, lines: LineIndex) -> Modes {
   proved require tokens.themes.size > 0
@@ -46,12 +44,12 @@ fn compile_mode(settings: [Setting], tokens: Tokens, lines: LineIndex) -> Map<Si
     are_token_declarations(result, settings, tokens.names, lines)
   }
 
-  _ = number_names(settings, lines)
+  refuse_repeated_names(settings, lines)
   var declarations = Map<Size, Declaration>()
   for setting in settings {
     token = tokens.number_of(setting.name, setting.offset, lines)
     tokens.check_kind(setting, :token(token), lines)
-    declarations[token] = declaration_of(setting, tokens, lines)
+    declarations[token] = tokens.declaration(setting, lines)
   }
 
   declarations

@@ -7,7 +7,7 @@ import /syntax/meaning { WrittenRule, setting_named, written_rules }
 import /syntax/selectors { selector_text }
 import /syntax/sheets { PassDownLine, Setting, SheetSyntax }
 import ./errors { error_at }
-import ./tokens { Tokens, is_numbering, number_names }
+import ./tokens { Tokens, is_numbering, number_names, refuse_repeated_names }
 import ./translation {
   are_declarations, are_passed_states, are_properties, are_rules, declares, has_styles,
 }
@@ -21,7 +21,7 @@ pub fn compile_styles(syntax: SheetSyntax, tokens: Tokens, lines: LineIndex) -> 
   properties = syntax.properties.map(property => Property {
     name: property.initial.name,
     is_inherited: property.is_inherited,
-    initial: declaration_of(property.initial, tokens, lines),
+    initial: tokens.declaration(property.initial, lines),
   })
 
   prove are_properties(properties, syntax.properties, tokens.names, lines)
@@ -93,7 +93,7 @@ fn compile_block(
     are_declarations(result, settings, properties, tokens.names, lines)
   }
 
-  _ = number_names(settings, lines)
+  refuse_repeated_names(settings, lines)
   prove every setting in settings { setting_named(settings, setting.name) == setting }
   var declarations = Map<Size, Declaration>()
   for done, setting in settings {
@@ -113,14 +113,8 @@ fn compile_block(
     property = numbers.get(setting.name)
       else fail error_at(lines, setting.offset, :unknown_name, "there's no property {setting.name}")
     tokens.check_kind(setting, properties[property].initial.expression, lines)
-    declarations[property] = declaration_of(setting, tokens, lines)
+    declarations[property] = tokens.declaration(setting, lines)
   }
 
   declarations
-}
-
-pub fn declaration_of(setting: Setting, tokens: Tokens, lines: LineIndex) -> Declaration {
-  claim if succeeds { declares(result, setting, tokens.names, lines) }
-
-  Declaration { expression: tokens.expression(setting, lines), line: lines.line_at(setting.offset) }
 }

@@ -3,11 +3,12 @@
 import scan { LineIndex }
 import /core/kinds { Kinds }
 import /core/loops { has_no_loop, order_rules_out_loops }
+import /core/rules { Declaration }
 import /core/theme { Definition, Expression, Theme, order_tokens }
 import /syntax/meaning { owner, setting_named }
 import /syntax/sheets { Setting, SheetSyntax, ThemeBlock }
 import ./errors { error_at }
-import ./translation { are_theme_definitions, defines, has_themes, stands_for }
+import ./translation { are_theme_definitions, declares, defines, has_themes, stands_for }
 
 // The theme that the `@token` lines make up. It's always number 0.
 const base_theme = "base"
@@ -90,8 +91,22 @@ pub fn number_names(settings: [Setting], lines: LineIndex) -> Map<Text, Size> {
   numbers
 }
 
+pub fn refuse_repeated_names(settings: [Setting], lines: LineIndex) {
+  claim if succeeds { settings.all_distinct(setting => setting.name) }
+
+  // Numbering the names finds any repeat, and the numbers themselves aren't needed.
+  _ = number_names(settings, lines)
+}
+
+// Compiles a setting of a mode, a property or a rule.
+pub fn Tokens.declaration(self, setting: Setting, lines: LineIndex) -> Declaration {
+  claim if succeeds { declares(result, setting, @names, lines) }
+
+  Declaration { expression: @expression(setting, lines), line: lines.line_at(setting.offset) }
+}
+
 // Returns the value that a setting gives, with any token's name looked up.
-pub fn Tokens.expression(self, setting: Setting, lines: LineIndex) -> Expression {
+fn Tokens.expression(self, setting: Setting, lines: LineIndex) -> Expression {
   claim if succeeds { stands_for(result, setting.term, @names) }
 
   match setting.term {
@@ -167,7 +182,7 @@ fn Tokens.override(self, parent: Size, settings: [Setting], lines: LineIndex) ->
     }
   }
 
-  _ = number_names(settings, lines)
+  refuse_repeated_names(settings, lines)
   var definitions = copy @themes[parent].definitions
   for done, setting in settings {
     invariant every token, definition in definitions {

@@ -1,6 +1,6 @@
 // Why a clash of states is just what keeps a selector from ever matching. Only proofs use this.
 
-import ./matching { can_place, has_names, has_states, is_match, joins }
+import ./matching { can_place, is_match, joins }
 import ./passing { is_passed_down }
 import ./selector { Part, Selector }
 import ./stability { differ_only_in_states }
@@ -112,7 +112,10 @@ spec fn with_needed_states(parts: [Part], path: [Widget], depth: Int) -> [Widget
 // Returns the states for the widget at `depth`, if the part at `index` is placed at `at`.
 spec fn states_needed(parts: [Part], path: [Widget], index: Int, at: Int, depth: Int) -> [Text] {
   decreases index
+
+  // These go in a Widget, and a real List holds at most 2^48 items, where a spec's has no limit.
   claim result.size <= 1 << 48
+
   claim every state in result {
     any earlier in 0..parts.size {
       (if depth == at { earlier == index } else { earlier < index })

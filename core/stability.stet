@@ -1,9 +1,9 @@
 // Why changing states that aren't relevant can't change a winner. Only proofs use this.
 
 import ./cascade { Candidate, Cascade }
-import ./matching { can_place, has_states, is_match, is_tested, is_used, joins }
+import ./matching { can_place, is_match, is_tested, is_used, joins }
 import ./passing { is_passed_down }
-import ./precedence { applies, is_contender_state, is_reported, is_winner, loses_to, offers }
+import ./precedence { is_contender_state, is_reported, is_winner }
 import ./selector { Part, Selector }
 import ./widget { Widget, WidgetState }
 

@@ -3,7 +3,7 @@
 import random { Rng }
 import /compiler/errors { CompileError }
 import /style_resolver { Sheet }
-import ./drafts { Draft, Setting, random_draft, random_setting, token_names }
+import ./drafts { Draft, random_draft, random_setting, token_names }
 import ./model { first_looping_theme, links_in }
 
 // The themes get no cycle of their own, but they may reverse the base's references.
