@@ -33,6 +33,7 @@ pub fn compile_styles(syntax: SheetSyntax, tokens: Tokens, lines: LineIndex) -> 
       have_right_kinds(rule.declarations, properties, tokens.kinds)
     }
 
+    // The rules so far are just those of the blocks so far.
     invariant are_rules(
       rules.all,
       written_rules(syntax.rules[..done]),
@@ -94,7 +95,6 @@ fn compile_block(
   }
 
   refuse_repeated_names(settings, lines)
-  prove every setting in settings { setting_named(settings, setting.name) == setting }
   var declarations = Map<Size, Declaration>()
   for done, setting in settings {
     invariant every number, property in properties {

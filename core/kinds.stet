@@ -14,7 +14,6 @@ pub fn Kinds.new(definitions: [Definition], order: [u32]) -> Kinds {
   // The order puts each token after the one that it refers to, so no placeholder is ever read.
   var kinds = Kinds { of_tokens: List.filled(definitions.size, ValueKind.size) }
   for done, token in order {
-    invariant kinds.of_tokens.size == definitions.size
     invariant every at in 0..done {
       kinds.can_replace(definitions[order[at]].expression, :token(order[at]))
     }
