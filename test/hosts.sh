@@ -26,5 +26,14 @@ build demo -O2
 dist/demo > dist/demo.txt
 diff hosts/cpp/demo.expected dist/demo.txt
 
+# Prints the block in some language from README.md's "Call it".
+readme_block() { sed -n '/^## Call it/,/^## /p' README.md | sed -n '/^```'"$1"'$/,/^```$/p' | sed '1d;$d'; }
+
+readme_block cpp | diff - hosts/cpp/example.cpp
+rm -f dist/example
+sh -euc "$(readme_block sh)"
+dist/example > dist/example.txt
+readme_block text | diff - dist/example.txt
+
 build large -O2
 dist/large
